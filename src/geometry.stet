@@ -1,0 +1,37 @@
+// Places on the floor, and the square cells that cover it. Lengths are whole millimeters, so
+// rounding never decides which cell a place is in.
+
+// Each length is stored in 31 bits, which is over 2,000 km.
+pub const max_length = (1 << 31) - 1
+
+// No machine could address more. A smaller grid is limited only by memory.
+const max_cells = 1 << 46
+
+pub type Offset = Int where 0 <= it <= max_length
+pub type Extent = Int where 1 <= it <= max_length
+
+// A place, measured from the floor's corner. It also names the square millimeter that begins there.
+pub data Point { x: Int, y: Int }
+
+// Cells are numbered a row at a time, from the floor's corner.
+pub data Layout { columns: Extent, rows: Extent, cell_size: Extent }
+  where columns * rows <= max_cells
+
+pub fn Layout.of(columns: Extent, rows: Extent, cell_size: Extent) -> Layout? {
+  if columns * rows > max_cells { return none }
+  Layout { columns, rows, cell_size }
+}
+
+// Returns the fewest cells that cover a floor, or none if there would be too many to address.
+pub fn Layout.covering(width: Extent, depth: Extent, cell_size: Extent) -> Layout? {
+  Layout.of(width.ceil_div(cell_size), depth.ceil_div(cell_size), cell_size)
+}
+
+pub fn Layout.cell_count(self) -> Size { @columns * @rows }
+
+// Returns the number of the cell that contains a square millimeter.
+pub fn Layout.cell_at(self, square: Point) -> Size {
+  require 0 <= square.x < @columns * @cell_size, 0 <= square.y < @rows * @cell_size
+
+  square.y / @cell_size * @columns + square.x / @cell_size
+}
