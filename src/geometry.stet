@@ -7,11 +7,22 @@ pub const max_length = (1 << 31) - 1
 // No machine could address more. A smaller grid is limited only by memory.
 const max_cells = 1 << 46
 
+type Meters = Decimal(3)
+
 pub type Offset = Int where 0 <= it <= max_length
 pub type Extent = Int where 1 <= it <= max_length
 
 // A place, measured from the floor's corner. It also names the square millimeter that begins there.
 pub data Point { x: Int, y: Int }
+
+pub data Rectangle { x: Offset, y: Offset, width: Extent, depth: Extent }
+
+pub fn Rectangle.covers(self, square: Point) -> Bool {
+  @x <= square.x < @x + @width and @y <= square.y < @y + @depth
+}
+
+// Reads a length in meters, and returns it in millimeters. It never rounds.
+pub fn read_length(meters: Str) -> Offset? { Offset.of((try Meters.read(meters)).units) }
 
 // Cells are numbered a row at a time, from the floor's corner.
 pub data Layout { columns: Extent, rows: Extent, cell_size: Extent }

@@ -19,3 +19,9 @@ test "cells are numbered a row at a time" {
   expect layout.cell_at(Point { x: 199, y: 200 }) == 5
   expect layout.cell_at(Point { x: 999, y: 599 }) == 14
 }
+
+test "lengths are exact, or refused" {
+  expect read_length("0.3") == 300 and read_length("12") == 12_000
+  expect read_length("2147483.647") == max_length
+  expect read_length(each("0.0005", "-1", "2147483.648", "1e99", "1m", "")) is none
+}

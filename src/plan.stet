@@ -1,0 +1,39 @@
+// A floor plan: the floor, what blocks it, and the probes with their latest readings.
+import half { F16 }
+import ./geometry { Extent, Point, Rectangle }
+
+// A temperature that a half float can hold.
+pub type Reading = F64 where -65_504.0 <= it <= 65_504.0
+
+pub data Floor { width: Extent, depth: Extent, obstacles: List<Rectangle> = [] }
+
+pub data Probe {
+  name: Text,
+  position: Point,
+  square: Point,  // The square millimeter of open floor that it touches, which decides its cell.
+  reading: Reading,
+}
+
+pub data Plan { floor: Floor, probes: List<Probe> }
+  where probes.size > 0 and every probe in probes { floor.has(probe.square) }
+
+pub fn Probe.rounded_reading(self) -> F16 { F16.from_f64(@reading) }
+
+pub fn Floor.has(self, square: Point) -> Bool { 0 <= square.x < @width and 0 <= square.y < @depth }
+
+pub fn Floor.is_open(self, square: Point) -> Bool {
+  @has(square) and not @obstacles.any(obstacle => obstacle.covers(square))
+}
+
+// Returns the first open one of the four square millimeters that meet at a position. So a probe on
+// a rack's face or on a wall belongs to the aisle, whichever way it faces.
+pub fn Floor.open_square_at(self, position: Point) -> Point? {
+  require position.x >= 0, position.y >= 0
+
+  for (back_x, back_y) in [(0, 0), (1, 0), (0, 1), (1, 1)] {
+    square = Point { x: position.x - back_x, y: position.y - back_y }
+    if @is_open(square) { return square }
+  }
+
+  none
+}

@@ -1,0 +1,102 @@
+// Reads a floor plan. Each line is one of these, with lengths in meters, and # begins a comment.
+//
+//   floor WIDTH DEPTH               once, before the others
+//   rack NAME X Y WIDTH DEPTH
+//   blocked NAME X Y WIDTH DEPTH    a pillar, a cooler or anything else that isn't a rack
+//   probe NAME X Y READING
+import ./geometry { Extent, Offset, Point, Rectangle }
+import ./plan { Floor, Plan, Probe, Reading }
+
+pub table Mistake | message: Str {
+  unknown_line    | "expected floor, rack, blocked or probe"
+  floor_not_first | "the plan has to begin with: floor WIDTH DEPTH"
+  second_floor    | "the plan already has a floor"
+  bad_obstacle    | "expected NAME X Y WIDTH DEPTH after rack or blocked"
+  bad_probe       | "expected: probe NAME X Y READING"
+  bad_length      | "a length has to be from 0 to 2147483.647 meters, with at most three decimals"
+  zero_size       | "a width or a depth can't be 0"
+  bad_reading     | "a reading has to be a number from -65504 to 65504"
+  off_floor       | "this reaches past the edge of the floor"
+  buried_probe    | "this probe is on blocked floor; put it in the aisle or on the rack's face"
+}
+
+pub type Refused = at_line(Int, Mistake) | no_probes
+
+Refused is Shown {
+  fn text(self) -> Text {
+    match self {
+      :at_line(number, mistake) => "line {number}: {mistake.message}"
+      :no_probes => "the plan has no probes"
+    }
+  }
+}
+
+// A probe that can't be placed until all of the racks are known.
+type ProbeLine { number: Int, name: Text, position: Point, reading: Reading }
+
+type Draft { floor: Floor? = none, probes: List<ProbeLine> = [] }
+
+pub fn parse(text: Str) -> Plan fails Refused {
+  var draft = Draft {}
+  for index, line in text.lines() {
+    words = line.cut('#').0.words().list()
+    if words.is_empty() { continue }
+    draft.add(index + 1, words) catch mistake { fail :at_line(index + 1, mistake) }
+  }
+
+  if draft.probes.is_empty() { fail :no_probes }
+  floor = draft.floor else panic("a probe is only accepted after the floor")
+  probes = draft.probes.map(line => place(line, floor))
+  Plan { floor, probes }
+}
+
+fn Draft.add(edit self, number: Int, words: [Str]) fails Mistake {
+  edit floor = @floor else {
+    ["floor", width, depth] = words else fail :floor_not_first
+    @floor = Floor { width: read_extent(width), depth: read_extent(depth) }
+    return
+  }
+
+  match words[0] {
+    "floor" => fail :second_floor
+    "rack" | "blocked" => floor.obstacles.push(read_obstacle(words, floor))
+    "probe" => @probes.push(read_probe(number, words, floor))
+    else => fail :unknown_line
+  }
+}
+
+fn read_obstacle(words: [Str], floor: Floor) -> Rectangle fails Mistake {
+  [_, _name, x, y, width, depth] = words else fail :bad_obstacle
+  area = Rectangle {
+    x: read_offset(x),
+    y: read_offset(y),
+    width: read_extent(width),
+    depth: read_extent(depth),
+  }
+
+  if area.x + area.width > floor.width or area.y + area.depth > floor.depth { fail :off_floor }
+  area
+}
+
+fn read_probe(number: Int, words: [Str], floor: Floor) -> ProbeLine fails Mistake {
+  [_, name, x, y, degrees] = words else fail :bad_probe
+  position = Point { x: read_offset(x), y: read_offset(y) }
+  if position.x > floor.width or position.y > floor.depth { fail :off_floor }
+  reading = read_reading(degrees) else fail :bad_reading
+  ProbeLine { number, name, position, reading }
+}
+
+fn place(line: ProbeLine, floor: Floor) -> Probe fails Refused {
+  square = floor.open_square_at(line.position) else fail :at_line(line.number, :buried_probe)
+  Probe { name: line.name, position: line.position, square, reading: line.reading }
+}
+
+fn read_reading(word: Str) -> Reading? { Reading.of(try word.to_float()) }
+
+fn read_offset(word: Str) -> Offset fails Mistake {
+  geometry.read_length(word) else fail :bad_length
+}
+
+fn read_extent(word: Str) -> Extent fails Mistake {
+  Extent.of(read_offset(word)) else fail :zero_size
+}

@@ -1,0 +1,70 @@
+const sample = """
+  # Hall 2
+  floor 6 4.5
+
+  probe inlet 1.5 1.2 22.4  # on the face of a rack that comes later
+  rack A01 1.2 1.2 0.6 1.2
+  blocked pillar 5.5 4 0.5 0.5
+  """
+
+test "a plan with every kind of line" {
+  plan = parse(each(sample, "\u{feff}" + sample.replace("\n", "\r\n")))
+  expect plan.floor == Floor {
+    width: 6000,
+    depth: 4500,
+    obstacles: [
+      Rectangle { x: 1200, y: 1200, width: 600, depth: 1200 },
+      Rectangle { x: 5500, y: 4000, width: 500, depth: 500 },
+    ],
+  }
+
+  position = Point { x: 1500, y: 1200 }
+  square = Point { x: 1500, y: 1199 }
+  expect plan.probes == [Probe { name: "inlet", position, square, reading: 22.4 }]
+}
+
+fn mistake_in(line: Str) -> Mistake? {
+  _ = parse("{sample}\n{line}") catch refused {
+    :at_line(7, mistake) = refused else panic("the wrong line was blamed: {refused}")
+    return mistake
+  }
+
+  none
+}
+
+test "a mistake is reported with its line" {
+  expect mistake_in("fan 1 1") == :unknown_line
+  expect mistake_in("floor 6 4.5") == :second_floor
+  expect mistake_in("rack 1 1 1 1") == :bad_obstacle
+  expect mistake_in("probe p 1 1 20 C") == :bad_probe
+  expect mistake_in("probe p -1 1 20") == :bad_length
+  expect mistake_in("rack r 1 1 0 1") == :zero_size
+  expect mistake_in("probe p 1.5 1.201 20") == :buried_probe
+}
+
+test "a rack or a probe may touch a wall, but not cross it" {
+  expect mistake_in(
+    each("rack r 5 0 1 1", "rack r 0 4 1 0.5", "probe p 6 1 20", "probe p 1 4.5 20")
+  ) is none
+  expect mistake_in(each("rack r 5 0 1.001 1", "rack r 0 4 1 0.501")) == :off_floor
+  expect mistake_in(each("probe p 6.001 1 20", "probe p 1 4.501 20")) == :off_floor
+}
+
+test "a reading has to fit in a half float" {
+  expect mistake_in("probe p 1 1 {each("65504", "-65504", "22.400000000000002")}") is none
+  expect mistake_in("probe p 1 1 {each("65505", "-65505", "nan", "inf", "1e999", "22,4")}")
+    == :bad_reading
+}
+
+test "a plan needs a floor and a probe" {
+  expect parse("probe p 1 1 20") fails :at_line(1, :floor_not_first)
+  expect parse("floor 6") fails :at_line(1, :floor_not_first)
+  expect parse(each("", "floor 6 4")) fails :no_probes
+}
+
+test "a damaged plan is read or refused, without a panic" (position: u16, new_byte: u8?) {
+  var bytes = copy sample.bytes
+  at = Int(position) % bytes.size
+  if new_byte is some(byte) { bytes[at] = byte } else { bytes.truncate(at) }
+  _ = parse(bytes.utf8_lossy()) catch _ { return }
+}
