@@ -1,0 +1,83 @@
+// Inverse distance weighting. A cell's value is the mean of all the readings, each weighted by one
+// over the square of the distance from the cell's center to its probe.
+import half { F16 }
+import ./geometry { Extent }
+import ./grid { no_value }
+import ./plan { Probe }
+
+// How many neighboring cells are worked out side by side.
+const lanes = 32
+
+// A place along one axis, in cells. The whole part is kept out of the float, so that short
+// distances stay precise however far they are from the floor's corner.
+type Coordinate { cell: Int, past_center: F32 }
+
+type Source { x: Coordinate, y: Coordinate, reading: F32 }
+
+pub type Field { sources: List<Source>, pub readonly lowest: F16, pub readonly highest: F16 }
+
+pub fn Field.new(probes: [Probe], cell_size: Extent) -> Field {
+  require probes.size > 0
+
+  var lowest = probes[0].rounded_reading(), highest = lowest
+  for probe in probes {
+    reading = probe.rounded_reading()
+    if reading.to_f32() < lowest.to_f32() { lowest = reading }
+    if reading.to_f32() > highest.to_f32() { highest = reading }
+  }
+
+  sources = probes.map(probe => Source {
+    x: Coordinate.new(probe.position.x, cell_size),
+    y: Coordinate.new(probe.position.y, cell_size),
+    reading: F32(probe.reading),
+  })
+
+  Field { sources, lowest, highest }
+}
+
+// Gives a temperature to each cell of a row that isn't marked `no_value`. A probe at the very
+// center of a cell has an infinite weight there, so the caller has to set each probe's own cell.
+pub simd fn Field.fill_row(self, row: Size, edit cells: [F16]) {
+  for first in 0..cells.size by lanes {
+    edit run = cells[first..min(first + lanes, cells.size)]
+    if run.all(cell => cell == no_value) { continue }
+    means = weighted_means(@sources, first, row)
+    for lane, edit cell in run {
+      if cell != no_value { cell = @round_into_range(means[lane]) }
+    }
+  }
+}
+
+// An exact mean is always in range, but the rounding errors of a long sum could push it just out.
+inline fn Field.round_into_range(self, mean: F32) -> F16 {
+  rounded = F16.from_f32(mean)
+  if rounded.to_f32() > @highest.to_f32() { return @highest }
+  if rounded.to_f32() >= @lowest.to_f32() { rounded } else { @lowest }
+}
+
+inline fn weighted_means(sources: [Source], first_column: Size, row: Size) -> [F32; lanes] {
+  var weights = [F32(0); lanes], totals = [F32(0); lanes]
+  for source in sources {
+    first_across = source.x.distance_to(first_column)
+    down = source.y.distance_to(row)
+    for lane in 0..lanes {
+      across = first_across + F32(lane)
+      weight = 1.0 / (across * across + down * down)
+      weights[lane] += weight
+      totals[lane] += weight * source.reading
+    }
+  }
+
+  for lane in 0..lanes { totals[lane] /= weights[lane] }
+  totals
+}
+
+fn Coordinate.new(millimeters: Int, cell_size: Extent) -> Coordinate {
+  Coordinate {
+    cell: millimeters / cell_size,
+    past_center: F32(F64(millimeters % cell_size) / F64(cell_size) - 0.5),
+  }
+}
+
+// Returns the signed distance to the center of a cell.
+inline fn Coordinate.distance_to(self, cell: Size) -> F32 { F32(cell - @cell) - @past_center }
