@@ -21,6 +21,10 @@ pub fn Rectangle.covers(self, square: Point) -> Bool {
   @x <= square.x < @x + @width and @y <= square.y < @y + @depth
 }
 
+pub fn Rectangle.is_within(self, width: Extent, depth: Extent) -> Bool {
+  @x + @width <= width and @y + @depth <= depth
+}
+
 // Reads a length in meters, and returns it in millimeters. It never rounds.
 pub fn read_length(meters: Str) -> Offset? { Offset.of((try Meters.read(meters)).units) }
 

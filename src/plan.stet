@@ -6,6 +6,7 @@ import ./geometry { Extent, Point, Rectangle }
 pub type Reading = F64 where -65_504.0 <= it <= 65_504.0
 
 pub data Floor { width: Extent, depth: Extent, obstacles: List<Rectangle> = [] }
+  where every obstacle in obstacles { obstacle.is_within(width, depth) }
 
 pub data Probe {
   name: Text,

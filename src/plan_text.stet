@@ -74,7 +74,7 @@ fn read_obstacle(words: [Str], floor: Floor) -> Rectangle fails Mistake {
     depth: read_extent(depth),
   }
 
-  if area.x + area.width > floor.width or area.y + area.depth > floor.depth { fail :off_floor }
+  if not area.is_within(floor.width, floor.depth) { fail :off_floor }
   area
 }
 
