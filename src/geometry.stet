@@ -7,7 +7,7 @@ pub const max_length = (1 << 31) - 1
 // No machine could address more. A smaller grid is limited only by memory.
 const max_cells = 1 << 46
 
-type Meters = Decimal(3)
+pub type Meters = Decimal(3)
 
 pub type Offset = Int where 0 <= it <= max_length
 pub type Extent = Int where 1 <= it <= max_length
