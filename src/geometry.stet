@@ -50,3 +50,13 @@ pub fn Layout.cell_at(self, square: Point) -> Size {
 
   square.y / @cell_size * @columns + square.x / @cell_size
 }
+
+// Returns the square millimeter that contains a cell's center.
+pub fn Layout.center_of(self, cell: Size) -> Point {
+  require cell < @cell_count()
+
+  Point {
+    x: cell % @columns * @cell_size + @cell_size / 2,
+    y: cell / @columns * @cell_size + @cell_size / 2,
+  }
+}

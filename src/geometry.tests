@@ -18,6 +18,7 @@ test "cells are numbered a row at a time" {
   expect layout.cell_at(Point { x: 200, y: 199 }) == 1
   expect layout.cell_at(Point { x: 199, y: 200 }) == 5
   expect layout.cell_at(Point { x: 999, y: 599 }) == 14
+  expect layout.center_of(7) == Point { x: 500, y: 300 }
 }
 
 test "lengths are exact, or refused" {

@@ -2,21 +2,27 @@
 import cli
 import io
 import system
+import ./alarms
 import ./geometry { Meters, max_length }
 import ./heatmap
 import ./plan_text
+import ./report
 
 // Maps rack-inlet temperatures from a few probes.
 type Command =
-  | fill(plan: cli.File, FillOptions)  // write a plan's grid
+  | fill(plan: cli.File, FillOptions)  // write a plan's grid, and list the cells that are too hot
 
 data FillOptions {
   cell: CellSize,  // the side of a cell
+  threshold: F64,  // list the cells above this temperature
   out: cli.File,   // where to write the grid
 }
 
 Command is cli.Cli
-FillOptions is cli.Cli { cell as "-c --cell METERS", out as "-o --out GRID" }
+
+FillOptions is cli.Cli {
+  cell as "-c --cell METERS", threshold as "-t --threshold DEGREES", out as "-o --out GRID"
+}
 
 type CellSize = Meters
   where 0.001 <= it <= Meters.units(max_length), "has to be from 0.001 to 2147483.647"
@@ -31,6 +37,8 @@ fn fill(plan_path: Path, options: FillOptions) {
   plan = plan_text.parse(text) catch e { fail Refused { message: "{e}" } }
   filled = heatmap.fill(plan, options.cell.units) catch e { fail Refused { message: "{e}" } }
   io.save(out, filled.encode())
+  listed = alarms.cells_above(filled, options.threshold)
+  io.with_stdout(write => report.write_alarms(filled, listed, write))
 }
 
 fn run(command: Command) {

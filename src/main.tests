@@ -16,11 +16,29 @@ fn failure(exit_code: u8, message: Str) -> CommandResult {
   CommandResult { exit_code, stderr: "heatmap: {message}\n" }
 }
 
-test "fill writes the grid" with scenarios {
+test "fill writes the grid, and lists the cells above the threshold" with scenarios {
   with_tool(() => {
-    expect run_command("fill morning -c 1 -o grid") == CommandResult {}
+    expect run_command("fill morning -c 1 -t 24 -o grid") == CommandResult {
+      stdout: "column,row,x,y,temperature\n1,0,1.500,0.500,25.000\n2,0,2.500,0.500,30.000\n",
+    }
+
     header: List<u8> = ['R', 'I', 'H', '1', 4, 0, 0, 0, 1, 0, 0, 0, 0xe8, 3, 0, 0]
     expect read_file_bytes("grid") == header + [0x00, 0x4d, 0x40, 0x4e, 0x80, 0x4f, 0x00, 0x7e]
+  })
+}
+
+test "with no alarms, the list has only its heading" with scenarios {
+  with_tool(() => {
+    expect run_command("fill morning -c 1 -t 30 -o grid")
+      == CommandResult { stdout: "column,row,x,y,temperature\n" }
+  })
+}
+
+test "a threshold that would silence every alarm is refused" with scenarios {
+  with_tool(() => {
+    for threshold in ["nan", "inf", "1e999", "hot"] {
+      expect run_command("fill morning -c 1 -t {threshold} -o grid").exit_code == 2
+    }
   })
 }
 
@@ -28,9 +46,9 @@ test "a refused plan leaves the last grid alone" with scenarios {
   with_tool(() => {
     write_file("grid", "the last grid")
     write_file("typo", "floor 4 1\nprobe a 1 1 warm\n")
-    expect run_command("fill typo -c 1 -o grid")
+    expect run_command("fill typo -c 1 -t 27 -o grid")
       == failure(1, "line 2: a reading has to be a number from -65504 to 65504")
-    expect run_command("fill morning -c 3 -o grid")
+    expect run_command("fill morning -c 3 -t 27 -o grid")
       == failure(1, "probes a and b are both in the cell at column 0, row 0")
     expect read_file("grid") == "the last grid"
   })
@@ -38,7 +56,7 @@ test "a refused plan leaves the last grid alone" with scenarios {
 
 test "the grid never replaces the plan" with scenarios {
   with_tool(() => {
-    expect run_command("fill morning -c 1 -o ./morning")
+    expect run_command("fill morning -c 1 -t 27 -o ./morning")
       == failure(1, "the grid would replace the plan")
     expect read_file("morning") == morning
   })
@@ -46,9 +64,9 @@ test "the grid never replaces the plan" with scenarios {
 
 test "a wrong command line or a missing file exits with 2" with scenarios {
   with_tool(() => {
-    expect run_command("fill x -c 1 -o grid") == failure(2, "\"x\": no such file or folder")
+    expect run_command("fill x -c 1 -t 27 -o grid") == failure(2, "\"x\": no such file or folder")
     for size in ["0", "-1", "0.0005", "wide"] {
-      expect run_command("fill morning -c {size} -o grid").exit_code == 2
+      expect run_command("fill morning -c {size} -t 27 -o grid").exit_code == 2
     }
 
     expect read_file_bytes("grid") is none
@@ -57,11 +75,13 @@ test "a wrong command line or a missing file exits with 2" with scenarios {
 
 test "whatever fails, the grid file is the old one or the new one" with scenarios {
   with_tool(() => {
-    expect run_command("fill morning -c 1 -o grid").exit_code == 0
-    check_all_or_nothing("fill evening -c 0.5 -o grid")
+    expect run_command("fill morning -c 1 -t 27 -o grid").exit_code == 0
+    check_all_or_nothing("fill evening -c 0.5 -t 27 -o grid")
   })
 }
 
 test "two runs that write one grid act as if one ran after the other" with scenarios {
-  with_tool(() => check_concurrent("fill morning -c 1 -o grid", "fill evening -c 0.5 -o grid"))
+  with_tool(
+    () => check_concurrent("fill morning -c 1 -t 27 -o grid", "fill evening -c 0.5 -t 27 -o grid")
+  )
 }
