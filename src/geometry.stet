@@ -32,6 +32,12 @@ pub fn read_length(meters: Str) -> Offset? { Offset.of((try Meters.read(meters))
 pub data Layout { columns: Extent, rows: Extent, cell_size: Extent }
   where columns * rows <= max_cells
 
+pub Layout is Shown {
+  fn text(self) -> Text {
+    "{@columns} by {@rows} cells of {Meters.units(@cell_size)} m"
+  }
+}
+
 pub fn Layout.of(columns: Extent, rows: Extent, cell_size: Extent) -> Layout? {
   if columns * rows > max_cells { return none }
   Layout { columns, rows, cell_size }

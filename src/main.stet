@@ -4,13 +4,16 @@ import io
 import system
 import ./alarms
 import ./geometry { Meters, max_length }
+import ./grid { Grid }
 import ./heatmap
 import ./plan_text
 import ./report
+import ./warming
 
 // Maps rack-inlet temperatures from a few probes.
 type Command =
   | fill(plan: cli.File, FillOptions)  // write a plan's grid, and list the cells that are too hot
+  | compare(before: cli.File, after: cli.File, CompareOptions)  // list the cells that warmed
 
 data FillOptions {
   cell: CellSize,  // the side of a cell
@@ -18,7 +21,12 @@ data FillOptions {
   out: cli.File,   // where to write the grid
 }
 
+data CompareOptions {
+  rise: Margin = 0.0,  // list the cells that warmed by more than this
+}
+
 Command is cli.Cli
+CompareOptions is cli.Cli { rise as "-r --rise DEGREES" }
 
 FillOptions is cli.Cli {
   cell as "-c --cell METERS", threshold as "-t --threshold DEGREES", out as "-o --out GRID"
@@ -26,6 +34,8 @@ FillOptions is cli.Cli {
 
 type CellSize = Meters
   where 0.001 <= it <= Meters.units(max_length), "has to be from 0.001 to 2147483.647"
+
+type Margin = F64 where it >= 0.0, "can't be negative"
 
 // What's in an input file is wrong, as opposed to the file being out of reach.
 type Refused { message: Text }
@@ -41,9 +51,31 @@ fn fill(plan_path: Path, options: FillOptions) {
   io.with_stdout(write => report.write_alarms(filled, listed, write))
 }
 
+fn compare(before_path: Path, after_path: Path, options: CompareOptions) {
+  before = read_grid(before_path, "first")
+  after = read_grid(after_path, "second")
+  listed = warming.warmed_cells(before, after, options.rise) catch _ {
+    fail Refused { message: "the grids don't match: {before.layout}, and {after.layout}" }
+  }
+
+  io.with_stdout(write => report.write_warming(before, after, listed, write))
+  left_out = warming.count_blocked_in_one(before, after)
+  if left_out > 0 {
+    Log.line("heatmap: cells left out as only one grid blocks them: {left_out}")
+  }
+}
+
+fn read_grid(path: Path, which: Str) -> Grid {
+  file = io.read(path)
+  grid.decode(file) catch damage {
+    fail Refused { message: "can't use the {which} grid: {damage.message}" }
+  }
+}
+
 fn run(command: Command) {
   match command {
     :fill(plan, options) => fill(plan.path(), options)
+    :compare(before, after, options) => compare(before.path(), after.path(), options)
   }
 }
 

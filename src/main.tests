@@ -85,3 +85,46 @@ test "two runs that write one grid act as if one ran after the other" with scena
     () => check_concurrent("fill morning -c 1 -t 27 -o grid", "fill evening -c 0.5 -t 27 -o grid")
   )
 }
+
+const warming_heading = "column,row,x,y,before,after,rise\n"
+
+fn make_grid(plan: Str, cell_size: Str, name: Str) {
+  expect run_command("fill {plan} -c {cell_size} -t 27 -o {name}").exit_code == 0
+}
+
+test "compare lists the cells that warmed" with scenarios {
+  with_tool(() => {
+    make_grid("morning", "1", "a")
+    make_grid("evening", "1", "b")
+    middle = "1,0,1.500,0.500,25.000,25.750,0.750\n"
+    end = "2,0,2.500,0.500,30.000,32.500,2.500\n"
+    expect run_command("compare a b") == CommandResult { stdout: warming_heading + middle + end }
+    expect run_command("compare a b --rise 1") == CommandResult { stdout: warming_heading + end }
+    expect run_command("compare a a") == CommandResult { stdout: warming_heading }
+    expect run_command("compare a b --rise -1").exit_code == 2
+  })
+}
+
+test "compare says when a rack has come or gone" with scenarios {
+  with_tool(() => {
+    write_file("emptied", morning.replace("rack", "# rack"))
+    make_grid("morning", "1", "a")
+    make_grid("emptied", "1", "b")
+    expect run_command("compare a b") == CommandResult {
+      stdout: warming_heading,
+      stderr: "heatmap: cells left out as only one grid blocks them: 1\n",
+    }
+  })
+}
+
+test "compare refuses grids that don't match, and other files" with scenarios {
+  with_tool(() => {
+    make_grid("morning", "1", "a")
+    make_grid("morning", "0.5", "fine")
+    expect run_command("compare a fine")
+      == failure(1, "the grids don't match: 4 by 1 cells of 1.000 m, and 8 by 2 cells of 0.500 m")
+    expect run_command("compare morning a")
+      == failure(1, "can't use the first grid: it isn't a grid file")
+    expect run_command("compare a x") == failure(2, "\"x\": no such file or folder")
+  })
+}

@@ -1,0 +1,34 @@
+// Compares two grids of one floor.
+import half { F16 }
+import ./grid { Grid, no_value }
+
+pub type Mismatch {}
+
+// Returns the numbers of the cells that warmed by more than the margin, in order.
+pub fn warmed_cells(before: Grid, after: Grid, margin: F64) -> List<Size> fails Mismatch {
+  if before.layout != after.layout { fail Mismatch {} }
+  var found = List<Size>()
+  for at, earlier in before.cells {
+    later = after.cells[at]
+    if earlier != no_value and later != no_value and rise(earlier, later) > margin {
+      found.push(at)
+    }
+  }
+
+  found
+}
+
+// Counts the cells that can't be compared because just one grid blocks them, as when a rack moved.
+pub fn count_blocked_in_one(before: Grid, after: Grid) -> Int {
+  require before.layout == after.layout
+
+  var count = 0
+  for at, earlier in before.cells {
+    count += Int((earlier == no_value) != (after.cells[at] == no_value))
+  }
+
+  count
+}
+
+// An F64 holds the difference of any two half floats exactly.
+pub fn rise(earlier: F16, later: F16) -> F64 { F64(later.to_f32()) - F64(earlier.to_f32()) }
