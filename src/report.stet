@@ -1,6 +1,7 @@
 // Writes lists of cells as CSV. Each line begins with the cell's column and row, and its center in
 // meters.
 import half { F16 }
+import parallel
 import ./geometry { Layout, Meters }
 import ./grid { Grid }
 import ./warming
@@ -8,25 +9,45 @@ import ./warming
 // Three decimals tell any two half floats apart, from 2 degrees up.
 const decimals = 3
 
+const lines_per_piece = 2048
+const lines_per_batch = 32 * lines_per_piece
+
 pub fn write_alarms<E>(grid: Grid, listed: [Size], write: fn([u8]) fails E) {
   write("column,row,x,y,temperature\n")
-  for at in listed {
-    write("{place(grid.layout, at)},{degrees(grid.cells[at])}\n")
-  }
+  write_lines(listed, write, (edit text, at) => {
+    add_place(edit text, grid.layout, at)
+    text.add(",{degrees(grid.cells[at])}\n")
+  })
 }
 
 pub fn write_warming<E>(before: Grid, after: Grid, listed: [Size], write: fn([u8]) fails E) {
   write("column,row,x,y,before,after,rise\n")
-  for at in listed {
+  write_lines(listed, write, (edit text, at) => {
     (earlier, later) = (before.cells[at], after.cells[at])
-    rise = warming.rise(earlier, later).to_fixed(decimals)
-    write("{place(after.layout, at)},{degrees(earlier)},{degrees(later)},{rise}\n")
+    add_place(edit text, after.layout, at)
+    text.add(
+      ",{degrees(earlier)},{degrees(later)},{warming.rise(earlier, later).to_fixed(decimals)}\n"
+    )
+  })
+}
+
+// Formatting a long list takes longer than interpolating it, so all cores share each batch.
+fn write_lines<E>(listed: [Size], write: fn([u8]) fails E, add_line: pure fn(edit Text, Size)) {
+  for batch in listed.chunks(lines_per_batch) {
+    pieces = parallel.map(batch.chunks(lines_per_piece).list(), piece => {
+      var text = ""
+      for at in piece { add_line(edit text, at) }
+      text
+    })
+
+    for piece in pieces { write(piece) }
   }
 }
 
-fn degrees(cell: F16) -> Text { cell.to_f32().to_fixed(decimals) }
-
-fn place(layout: Layout, at: Size) -> Text {
+fn add_place(edit text: Text, layout: Layout, at: Size) {
   center = layout.center_of(at)
-  "{at % layout.columns},{at / layout.columns},{Meters.units(center.x)},{Meters.units(center.y)}"
+  text.add("{at % layout.columns},{at / layout.columns},")
+  text.add("{Meters.units(center.x)},{Meters.units(center.y)}")
 }
+
+fn degrees(cell: F16) -> Text { cell.to_f32().to_fixed(decimals) }
