@@ -26,6 +26,10 @@ pub table Damaged | message: Str {
 pub fn Grid.encode(self) -> List<u8> {
   // The header's dimensions match the number of cells that follow it.
   claim result.size == 16 + 2 * Int(result.load_le32(4)) * Int(result.load_le32(8))
+  claim result.load_le32(4) == @layout.columns and result.load_le32(8) == @layout.rows
+
+  // Each cell is written bit for bit.
+  claim every at, cell in @cells { result.load_le16(16 + 2 * at) == cell.bits() }
 
   var file = List.filled(header_size + 2 * @cells.size, u8(0))
   file[..4].copy_from(magic)
@@ -42,6 +46,11 @@ pub fn decode(file: [u8]) -> Grid fails Damaged {
   // A file is only accepted if its header matches the number of cells that follow.
   claim if succeeds {
     file.size == 16 + 2 * Int(file.load_le32(4)) * Int(file.load_le32(8))
+  }
+
+  // Each cell is read bit for bit.
+  claim if succeeds {
+    every at, cell in result.cells { file.load_le16(16 + 2 * at) == cell.bits() }
   }
 
   if file.size < header_size or not file.starts_with(magic) { fail :not_a_grid }

@@ -6,6 +6,22 @@ pub type Mismatch {}
 
 // Returns the numbers of the cells that warmed by more than the margin, in order.
 pub fn warmed_cells(before: Grid, after: Grid, margin: F64) -> List<Size> fails Mismatch {
+  claim fails == (before.layout != after.layout)
+
+  // A cell is listed exactly when both grids have a value for it, and that rose by over the margin.
+  claim if succeeds {
+    every at in result { at < before.cells.size }
+  }
+
+  claim if succeeds {
+    every at, earlier in before.cells {
+      result.has(at)
+        == (earlier != no_value
+          and after.cells[at] != no_value
+          and F64(after.cells[at].to_f32()) - F64(earlier.to_f32()) > margin)
+    }
+  }
+
   if before.layout != after.layout { fail Mismatch {} }
   var found = List<Size>()
   for at, earlier in before.cells {
