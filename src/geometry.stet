@@ -45,6 +45,12 @@ pub fn Layout.of(columns: Extent, rows: Extent, cell_size: Extent) -> Layout? {
 
 // Returns the fewest cells that cover a floor, or none if there would be too many to address.
 pub fn Layout.covering(width: Extent, depth: Extent, cell_size: Extent) -> Layout? {
+  claim if result is some(layout) {
+    layout.cell_size == cell_size
+      and (layout.columns - 1) * cell_size < width <= layout.columns * cell_size
+      and (layout.rows - 1) * cell_size < depth <= layout.rows * cell_size
+  }
+
   Layout.of(width.ceil_div(cell_size), depth.ceil_div(cell_size), cell_size)
 }
 
@@ -54,15 +60,26 @@ pub fn Layout.cell_count(self) -> Size { @columns * @rows }
 pub fn Layout.cell_at(self, square: Point) -> Size {
   require 0 <= square.x < @columns * @cell_size, 0 <= square.y < @rows * @cell_size
 
+  // The cell is in the grid, and its column and row do contain the square.
+  claim result < @cell_count()
+  claim 0 <= square.x - result % @columns * @cell_size < @cell_size
+  claim 0 <= square.y - result / @columns * @cell_size < @cell_size
+
   square.y / @cell_size * @columns + square.x / @cell_size
 }
 
 // Returns the square millimeter that contains a cell's center.
+pub fn Layout.center(self, column: Size, row: Size) -> Point {
+  require column < @columns, row < @rows
+
+  Point { x: column * @cell_size + @cell_size / 2, y: row * @cell_size + @cell_size / 2 }
+}
+
 pub fn Layout.center_of(self, cell: Size) -> Point {
   require cell < @cell_count()
 
-  Point {
-    x: cell % @columns * @cell_size + @cell_size / 2,
-    y: cell / @columns * @cell_size + @cell_size / 2,
-  }
+  // A cell's center is in that cell.
+  claim @cell_at(result) == cell
+
+  @center(cell % @columns, cell / @columns)
 }

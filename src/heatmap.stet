@@ -1,6 +1,6 @@
 // Turns a floor plan into a grid.
 import half { F16 }
-import ./geometry { Extent, Layout, Point }
+import ./geometry { Extent, Layout }
 import ./grid { Grid, no_value }
 import ./plan { Floor, Plan, Probe }
 import ./weighting { Field }
@@ -19,6 +19,35 @@ Refused is Shown {
 }
 
 pub fn fill(plan: Plan, cell_size: Extent) -> Grid fails Refused {
+  // A plan is refused just when two probes share a cell, or its grid couldn't be addressed.
+  claim fails
+    == (has_shared_cell(plan.probes, cell_size)
+      or Layout.covering(plan.floor.width, plan.floor.depth, cell_size) is none)
+  claim if succeeds {
+    Layout.covering(plan.floor.width, plan.floor.depth, cell_size) == result.layout
+  }
+
+  // A probe's cell holds its reading, rounded to half precision.
+  claim if succeeds {
+    every probe in plan.probes {
+      result.cells[result.layout.cell_at(probe.square)] == F16.from_f64(probe.reading)
+    }
+  }
+
+  // No cell is colder than all of the probes, or hotter than all of them.
+  claim if succeeds {
+    every cell in result.cells { cell == no_value or is_between_readings(cell, plan.probes) }
+  }
+
+  // A cell has no value just when it has no probe, and its center isn't on open floor.
+  claim if succeeds {
+    every at, cell in result.cells {
+      (cell == no_value)
+        == (not plan.floor.is_open(result.layout.center_of(at))
+          and every probe in plan.probes { result.layout.cell_at(probe.square) != at })
+    }
+  }
+
   layout = Layout.covering(plan.floor.width, plan.floor.depth, cell_size) else fail :too_many_cells
   probe_cells = plan.probes.map(probe => layout.cell_at(probe.square))
   if first_repeat(probe_cells) is some((first, second)) {
@@ -30,21 +59,65 @@ pub fn fill(plan: Plan, cell_size: Extent) -> Grid fails Refused {
     })
   }
 
-  field = Field.new(plan.probes, cell_size)
-  var cells = List.filled(layout.cell_count(), field.lowest)
-  cells.parallel_chunks(layout.columns, (start, edit row_cells) => {
-    row = start / layout.columns
-    mark_blocked(plan.floor, cell_size, row, edit row_cells)
-    field.fill_row(row, edit row_cells)
-  })
+  var cells = interpolate(plan.floor, Field.new(plan.probes, cell_size), layout)
 
   // This comes last, since a cell with a probe isn't blocked even if its center is under a rack.
-  for at, probe in plan.probes { cells[probe_cells[at]] = probe.rounded_reading() }
+  prove every at, cell in cells {
+    (cell == no_value) == (not plan.floor.is_open(layout.center_of(at)))
+  }
+
+  set_probe_cells(plan.probes, probe_cells, edit cells)
+  prove every at, cell in cells {
+    (cell == no_value) == (not plan.floor.is_open(layout.center_of(at)) and not probe_cells.has(at))
+  }
+
+  prove every at in 0..cells.size {
+    probe_cells.has(at) == any probe in plan.probes { layout.cell_at(probe.square) == at }
+  }
+
   Grid { layout, cells }
+}
+
+spec fn has_shared_cell(probes: [Probe], cell_size: Extent) -> Bool {
+  any second in 0..probes.size {
+    any first in 0..second {
+      probes[first].square.x / cell_size == probes[second].square.x / cell_size
+        and probes[first].square.y / cell_size == probes[second].square.y / cell_size
+    }
+  }
+}
+
+spec fn is_between_readings(cell: F16, probes: [Probe]) -> Bool {
+  (any probe in probes { probe.rounded_reading().to_f32() <= cell.to_f32() })
+    and (any probe in probes { probe.rounded_reading().to_f32() >= cell.to_f32() })
+}
+
+fn set_probe_cells(probes: [Probe], probe_cells: [Size], edit cells: [F16]) {
+  proved require probe_cells.size == probes.size and are_distinct(probe_cells)
+  proved require every at in probe_cells { at < cells.size }
+
+  claim every index, probe in probes { cells[probe_cells[index]] == probe.rounded_reading() }
+  claim every at, cell in cells {
+    if probe_cells.has(at) { cell != no_value } else { cell == (old cells)[at] }
+  }
+
+  for index, probe in probes { cells[probe_cells[index]] = probe.rounded_reading() }
+}
+
+spec fn are_distinct(numbers: [Size]) -> Bool {
+  every second in 0..numbers.size {
+    every first in 0..second { numbers[first] != numbers[second] }
+  }
 }
 
 // Returns the positions of the first number that repeats, and of its repeat.
 fn first_repeat(numbers: [Size]) -> (Size, Size)? {
+  claim if result is some((first, second)) {
+    first < second < numbers.size and numbers[first] == numbers[second]
+  } else {
+    are_distinct(numbers)
+  }
+
   var seen = Map<Size, Size>()
   for at, number in numbers {
     if seen.get(number) is some(earlier) { return (earlier, at) }
@@ -54,19 +127,71 @@ fn first_repeat(numbers: [Size]) -> (Size, Size)? {
   none
 }
 
+// Returns each cell's value as if no probe were in it.
+fn interpolate(floor: Floor, field: Field, layout: Layout) -> List<F16> {
+  proved require Layout.covering(floor.width, floor.depth, layout.cell_size) == layout
+  claim result.size == layout.cell_count()
+  claim every at, cell in result { is_interpolated(floor, field, layout, at, cell) }
+
+  var cells = List.filled(layout.cell_count(), field.lowest)
+  cells.parallel_chunks(layout.columns, (start, edit row_cells) => {
+    invariant every at, cell in cells {
+      if at < start {
+        is_interpolated(floor, field, layout, at, cell)
+      } else {
+        cell == field.lowest
+      }
+    }
+
+    row = start / layout.columns
+    mark_blocked(floor, layout, row, edit row_cells)
+    field.fill_row(row, edit row_cells)
+  })
+
+  cells
+}
+
+spec fn is_interpolated(floor: Floor, field: Field, layout: Layout, at: Size, cell: F16) -> Bool {
+  at < layout.cell_count()
+    and if floor.is_open(layout.center_of(at)) {
+      cell != no_value and field.spans(cell)
+    } else {
+      cell == no_value
+    }
+}
+
 // Marks the cells of a row whose centers aren't on open floor.
-fn mark_blocked(floor: Floor, cell_size: Extent, row: Size, edit cells: [F16]) {
-  center_y = row * cell_size + cell_size / 2
-  on_floor = if center_y < floor.depth { centers_before(floor.width, cell_size) } else { 0 }
+fn mark_blocked(floor: Floor, layout: Layout, row: Size, edit cells: [F16]) {
+  require row < layout.rows, cells.size == layout.columns
+
+  claim every column, cell in cells {
+    cell == if floor.is_open(layout.center(column, row)) { (old cells)[column] } else { no_value }
+  }
+
+  center_y = layout.center(0, row).y
+  on_floor = if center_y < floor.depth { centers_before(floor.width, layout.cell_size) } else { 0 }
   cells[on_floor..].fill(no_value)
-  for obstacle in floor.obstacles {
+  for done, obstacle in floor.obstacles {
+    invariant every column, cell in cells {
+      center = layout.center(column, row)
+      is_open = floor.has(center)
+        and every earlier in 0..done { not floor.obstacles[earlier].covers(center) }
+      cell == if is_open { (old cells)[column] } else { no_value }
+    }
+
     if obstacle.y <= center_y < obstacle.y + obstacle.depth {
-      first = centers_before(obstacle.x, cell_size)
-      end = centers_before(obstacle.x + obstacle.width, cell_size)
+      first = centers_before(obstacle.x, layout.cell_size)
+      end = centers_before(obstacle.x + obstacle.width, layout.cell_size)
       cells[first..end].fill(no_value)
     }
   }
 }
 
 // Counts the cells of a row whose centers come before x.
-fn centers_before(x: Size, cell_size: Extent) -> Size { (x + (cell_size - 1) / 2) / cell_size }
+fn centers_before(x: Size, cell_size: Extent) -> Size {
+  claim every column: Size {
+    (column < result) == (column * cell_size + cell_size / 2 < x)
+  }
+
+  (x + (cell_size - 1) / 2) / cell_size
+}

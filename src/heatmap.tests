@@ -1,4 +1,4 @@
-import ./geometry { Rectangle }
+import ./geometry { Point, Rectangle }
 import ./plan { Reading }
 import ./plan_text
 

@@ -18,7 +18,11 @@ pub data Probe {
 pub data Plan { floor: Floor, probes: List<Probe> }
   where probes.size > 0 and every probe in probes { floor.has(probe.square) }
 
-pub fn Probe.rounded_reading(self) -> F16 { F16.from_f64(@reading) }
+pub fn Probe.rounded_reading(self) -> F16 {
+  claim not result.to_f32().is_nan()
+
+  F16.from_f64(@reading)
+}
 
 pub fn Floor.has(self, square: Point) -> Bool { 0 <= square.x < @width and 0 <= square.y < @depth }
 

@@ -47,7 +47,7 @@ pub fn parse(text: Str) -> Plan fails Refused {
   if draft.probes.is_empty() { fail :no_probes }
   floor = draft.floor else panic("a probe is only accepted after the floor")
   probes = draft.probes.map(line => place(line, floor))
-  Plan { floor, probes }
+  Plan { floor, probes }  // allow(slow-guard): it looks at each probe once in a run
 }
 
 fn Draft.add(edit self, number: Int, words: [Str]) fails Mistake {

@@ -15,9 +15,23 @@ type Coordinate { cell: Int, past_center: F32 }
 type Source { x: Coordinate, y: Coordinate, reading: F32 }
 
 pub type Field { sources: List<Source>, pub readonly lowest: F16, pub readonly highest: F16 }
+  claim @lowest.to_f32() <= @highest.to_f32()
+
+pub spec fn Field.spans(self, cell: F16) -> Bool {
+  @lowest.to_f32() <= cell.to_f32() <= @highest.to_f32()
+}
+
+pub spec fn Field.is_filled(self, before: F16, after: F16) -> Bool {
+  if before == no_value { after == no_value } else { after != no_value and @spans(after) }
+}
 
 pub fn Field.new(probes: [Probe], cell_size: Extent) -> Field {
   require probes.size > 0
+
+  // The limits are the coldest and the hottest of the rounded readings.
+  claim any probe in probes { result.lowest == probe.rounded_reading() }
+  claim any probe in probes { result.highest == probe.rounded_reading() }
+  claim every probe in probes { result.spans(probe.rounded_reading()) }
 
   var lowest = probes[0].rounded_reading(), highest = lowest
   for probe in probes {
@@ -38,18 +52,33 @@ pub fn Field.new(probes: [Probe], cell_size: Extent) -> Field {
 // Gives a temperature to each cell of a row that isn't marked `no_value`. A probe at the very
 // center of a cell has an infinite weight there, so the caller has to set each probe's own cell.
 pub simd fn Field.fill_row(self, row: Size, edit cells: [F16]) {
+  claim every at, cell in cells { @is_filled((old cells)[at], cell) }
+
   for first in 0..cells.size by lanes {
-    edit run = cells[first..min(first + lanes, cells.size)]
-    if run.all(cell => cell == no_value) { continue }
-    means = weighted_means(@sources, first, row)
-    for lane, edit cell in run {
-      if cell != no_value { cell = @round_into_range(means[lane]) }
+    invariant every at, cell in cells {
+      if at < first { @is_filled((old cells)[at], cell) } else { cell == (old cells)[at] }
     }
+
+    @fill_run(first, row, edit cells[first..min(first + lanes, cells.size)])
+  }
+}
+
+inline fn Field.fill_run(self, first_column: Size, row: Size, edit run: [F16]) {
+  require run.size <= lanes
+
+  claim every at, cell in run { @is_filled((old run)[at], cell) }
+
+  if run.all(cell => cell == no_value) { return }
+  means = weighted_means(@sources, first_column, row)
+  for lane, edit cell in run {
+    if cell != no_value { cell = @round_into_range(means[lane]) }
   }
 }
 
 // An exact mean is always in range, but the rounding errors of a long sum could push it just out.
 inline fn Field.round_into_range(self, mean: F32) -> F16 {
+  claim @spans(result)
+
   rounded = F16.from_f32(mean)
   if rounded.to_f32() > @highest.to_f32() { return @highest }
   if rounded.to_f32() >= @lowest.to_f32() { rounded } else { @lowest }
