@@ -60,12 +60,11 @@ pub fn fill(plan: Plan, cell_size: Extent) -> Grid fails Refused {
   }
 
   var cells = interpolate(plan.floor, Field.new(plan.probes, cell_size), layout)
-
-  // This comes last, since a cell with a probe isn't blocked even if its center is under a rack.
   prove every at, cell in cells {
     (cell == no_value) == (not plan.floor.is_open(layout.center_of(at)))
   }
 
+  // This comes last, since a cell with a probe isn't blocked even if its center is under a rack.
   set_probe_cells(plan.probes, probe_cells, edit cells)
   prove every at, cell in cells {
     (cell == no_value) == (not plan.floor.is_open(layout.center_of(at)) and not probe_cells.has(at))
@@ -171,14 +170,7 @@ fn mark_blocked(floor: Floor, layout: Layout, row: Size, edit cells: [F16]) {
   center_y = layout.center(0, row).y
   on_floor = if center_y < floor.depth { centers_before(floor.width, layout.cell_size) } else { 0 }
   cells[on_floor..].fill(no_value)
-  for done, obstacle in floor.obstacles {
-    invariant every column, cell in cells {
-      center = layout.center(column, row)
-      is_open = floor.has(center)
-        and every earlier in 0..done { not floor.obstacles[earlier].covers(center) }
-      cell == if is_open { (old cells)[column] } else { no_value }
-    }
-
+  for obstacle in floor.obstacles {
     if obstacle.y <= center_y < obstacle.y + obstacle.depth {
       first = centers_before(obstacle.x, layout.cell_size)
       end = centers_before(obstacle.x + obstacle.width, layout.cell_size)

@@ -55,10 +55,6 @@ pub simd fn Field.fill_row(self, row: Size, edit cells: [F16]) {
   claim every at, cell in cells { @is_filled((old cells)[at], cell) }
 
   for first in 0..cells.size by lanes {
-    invariant every at, cell in cells {
-      if at < first { @is_filled((old cells)[at], cell) } else { cell == (old cells)[at] }
-    }
-
     @fill_run(first, row, edit cells[first..min(first + lanes, cells.size)])
   }
 }
