@@ -45,6 +45,10 @@ pub fn Layout.of(columns: Extent, rows: Extent, cell_size: Extent) -> Layout? {
 
 // Returns the fewest cells that cover a floor, or none if there would be too many to address.
 pub fn Layout.covering(width: Extent, depth: Extent, cell_size: Extent) -> Layout? {
+  claim if result is none {
+    width.ceil_div(cell_size) * depth.ceil_div(cell_size) > 1 << 46
+  }
+
   claim if result is some(layout) {
     layout.cell_size == cell_size
       and (layout.columns - 1) * cell_size < width <= layout.columns * cell_size
@@ -71,6 +75,9 @@ pub fn Layout.cell_at(self, square: Point) -> Size {
 // Returns the square millimeter that contains a cell's center.
 pub fn Layout.center(self, column: Size, row: Size) -> Point {
   require column < @columns, row < @rows
+
+  claim 2 * result.x <= (2 * column + 1) * @cell_size < 2 * (result.x + 1)
+  claim 2 * result.y <= (2 * row + 1) * @cell_size < 2 * (result.y + 1)
 
   Point { x: column * @cell_size + @cell_size / 2, y: row * @cell_size + @cell_size / 2 }
 }
