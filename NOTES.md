@@ -13,3 +13,16 @@
 5. The alarm list has every cell that's above the threshold, and never a blocked one.
 6. A grid file's header always matches the number of cells that follow.
 7. A comparison lists just the cells that warmed, and never compares different places.
+
+## Other rules
+- A probe on a line between cells is in the cell with the higher column or row, unless a rack or a wall is on that side. Then it's in the cell on the open side.
+- A rack or a probe past the floor's edge is refused, and so is a plan with no probes. Racks may overlap.
+- A name is one word. Names are only used in messages, and may repeat.
+- Temperatures have no unit, so the readings and the threshold just have to share one. A reading beyond ±65,504, the range of a half float, is refused.
+- A reading is read as a double and then rounded to half precision, ties to even. So only about its first 16 digits count.
+- A length with a fraction of a millimeter is refused and not rounded, and so is one over 2,147,483.647 m.
+- A grid is limited only by memory. If an allocation fails, the program says so and exits with 102. Over 2^46 cells, it's refused at once.
+- A refused plan leaves the old grid file as it was, and `--out` can't name the plan itself.
+- The lists go a row at a time, count columns and rows from 0, and always have a heading. Centers are rounded down to a millimeter, and temperatures to the nearest three decimals.
+- A comparison leaves out cells that only one grid blocks, and counts them on standard error. It takes two grids with the same columns, rows and cell size to be of the same floor.
+- A grid file is refused if a cell holds an infinity, or a NaN other than the no-value pattern.
