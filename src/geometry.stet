@@ -85,8 +85,10 @@ pub fn Layout.center(self, column: Size, row: Size) -> Point {
 pub fn Layout.center_of(self, cell: Size) -> Point {
   require cell < @cell_count()
 
-  // A cell's center is in that cell.
+  // A cell's center is in that cell, halfway along each side.
   claim @cell_at(result) == cell
+  claim 2 * result.x <= (2 * (cell % @columns) + 1) * @cell_size < 2 * (result.x + 1)
+  claim 2 * result.y <= (2 * (cell / @columns) + 1) * @cell_size < 2 * (result.y + 1)
 
   @center(cell % @columns, cell / @columns)
 }

@@ -27,15 +27,14 @@ pub fn Probe.rounded_reading(self) -> F16 {
 pub fn Floor.has(self, square: Point) -> Bool { 0 <= square.x < @width and 0 <= square.y < @depth }
 
 pub fn Floor.is_open(self, square: Point) -> Bool {
-  // Nothing that's under a rack, or past a wall, counts as open.
-  claim if result {
-    0 <= square.x < @width and 0 <= square.y < @depth and every rack in @obstacles {
+  // A square is open exactly when it's inside the walls, and no rack is over it.
+  claim result
+    == (0 <= square.x < @width and 0 <= square.y < @depth and every rack in @obstacles {
       square.x < rack.x
         or square.x - rack.x >= rack.width
         or square.y < rack.y
         or square.y - rack.y >= rack.depth
-    }
-  }
+    })
 
   @has(square) and not @obstacles.any(obstacle => obstacle.covers(square))
 }
