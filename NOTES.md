@@ -15,7 +15,7 @@
 7. A comparison lists just the cells that warmed, and never compares different places.
 
 ## Other rules
-- A probe on a line between cells is in the cell with the higher column or row, unless a rack or a wall is on that side. Then it's in the cell on the open side.
+- A probe on a line between cells is in the cell with the higher column or row, unless a rack or a wall is on that side. Then it's in the cell on the open side. At a rack's corner, where it could have just one of the two, it gets the higher row.
 - A rack or a probe past the floor's edge is refused, and so is a plan with no probes. Racks may overlap.
 - A name is one word. Names are only used in messages, and may repeat.
 - Temperatures have no unit, so the readings and the threshold just have to share one. A reading beyond ±65,504, the range of a half float, is refused.

@@ -44,10 +44,31 @@ pub fn Floor.is_open(self, square: Point) -> Bool {
 pub fn Floor.open_square_at(self, position: Point) -> Point? {
   require position.x >= 0, position.y >= 0
 
+  // There's no square only if no open floor touches the position.
+  claim if result is some(square) {
+    @is_square_for(position, square)
+  } else {
+    every square: Point { not (touches(square, position) and @is_open(square)) }
+  }
+
   for (back_x, back_y) in [(0, 0), (1, 0), (0, 1), (1, 1)] {
     square = Point { x: position.x - back_x, y: position.y - back_y }
     if @is_open(square) { return square }
   }
 
   none
+}
+
+// Of the open squares that touch a position, it's the one with the highest y, and then x.
+pub spec fn Floor.is_square_for(self, position: Point, square: Point) -> Bool {
+  touches(square, position) and @is_open(square) and every other: Point {
+    if touches(other, position) and @is_open(other) {
+      other.y < square.y or (other.y == square.y and other.x <= square.x)
+    }
+  }
+}
+
+// The position is one of the square's corners.
+pub spec fn touches(square: Point, position: Point) -> Bool {
+  square.x <= position.x <= square.x + 1 and square.y <= position.y <= square.y + 1
 }
