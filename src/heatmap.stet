@@ -1,6 +1,6 @@
 // Turns a floor plan into a grid.
 import half { F16 }
-import ./geometry { Extent, Layout }
+import ./geometry { Extent, Layout, Point }
 import ./grid { Grid, no_value }
 import ./plan { Floor, Plan, Probe }
 import ./weighting { Field }
@@ -31,6 +31,22 @@ pub fn fill(plan: Plan, cell_size: Extent) -> Grid fails Refused {
   claim if succeeds {
     every probe in plan.probes {
       result.cells[result.layout.cell_at(probe.square)] == F16.from_f64(probe.reading)
+    }
+  }
+
+  // That cell has the probe's position inside it or on its edge, so a reading is never misplaced.
+  claim if succeeds {
+    every probe in plan.probes {
+      reaches(result.layout, result.layout.cell_at(probe.square), probe.position)
+    }
+  }
+
+  // By their positions alone, two probes in one place or inside one cell are never accepted.
+  claim if succeeds {
+    every second in 0..plan.probes.size {
+      every first in 0..second {
+        not must_share_cell(plan.probes[first].position, plan.probes[second].position, cell_size)
+      }
     }
   }
 
@@ -84,6 +100,21 @@ spec fn has_shared_cell(probes: [Probe], cell_size: Extent) -> Bool {
         and probes[first].square.y / cell_size == probes[second].square.y / cell_size
     }
   }
+}
+
+// The position is inside the cell, or on its edge.
+spec fn reaches(layout: Layout, cell: Size, position: Point) -> Bool {
+  0 <= position.x - cell % layout.columns * layout.cell_size <= layout.cell_size
+    and 0 <= position.y - cell / layout.columns * layout.cell_size <= layout.cell_size
+}
+
+spec fn must_share_cell(a: Point, b: Point, cell_size: Extent) -> Bool {
+  a == b
+    or (are_between_same_lines(a.x, b.x, cell_size) and are_between_same_lines(a.y, b.y, cell_size))
+}
+
+spec fn are_between_same_lines(a: Int, b: Int, cell_size: Extent) -> Bool {
+  a / cell_size == b / cell_size and a % cell_size != 0 and b % cell_size != 0
 }
 
 spec fn is_between_readings(cell: F16, probes: [Probe]) -> Bool {

@@ -82,7 +82,7 @@ fn Sketch.plan(self) -> Plan? {
     Probe { name: "p", position, square: try floor.open_square_at(position), reading }
   })
 
-  if probes.is_empty() { none } else { Plan { floor, probes } }
+  if probes.is_empty() { none } else { Plan(floor, probes) }
 }
 
 // The model takes each cell by itself, in F64, straight from the rules.

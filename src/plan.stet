@@ -15,8 +15,17 @@ pub data Probe {
   reading: Reading,
 }
 
-pub data Plan { floor: Floor, probes: List<Probe> }
+pub type Plan { pub readonly floor: Floor, pub readonly probes: List<Probe> }
   where probes.size > 0 and every probe in probes { floor.has(probe.square) }
+  // Each probe's square is the one that its position gives.
+  claim every probe in @probes { @floor.is_square_for(probe.position, probe.square) }
+
+pub fn Plan.new(take floor: Floor, take probes: List<Probe>) -> Plan {
+  proved require every probe in probes { floor.is_square_for(probe.position, probe.square) }
+  claim result.floor == floor and identical(result.probes, probes)
+
+  Plan { floor, probes }  // allow(slow-guard): it looks at each probe once in a run
+}
 
 pub fn Probe.rounded_reading(self) -> F16 {
   claim not result.to_f32().is_nan()

@@ -47,7 +47,7 @@ pub fn parse(text: Str) -> Plan fails Refused {
   if draft.probes.is_empty() { fail :no_probes }
   floor = draft.floor else panic("a probe is only accepted after the floor")
   probes = draft.probes.map(line => place(line, floor))
-  Plan { floor, probes }  // allow(slow-guard): it looks at each probe once in a run
+  Plan(floor, probes)
 }
 
 fn Draft.add(edit self, number: Int, words: [Str]) fails Mistake {
@@ -87,6 +87,13 @@ fn read_probe(number: Int, words: [Str], floor: Floor) -> ProbeLine fails Mistak
 }
 
 fn place(line: ProbeLine, floor: Floor) -> Probe fails Refused {
+  // A probe keeps the position and the reading that its line gives.
+  claim if succeeds {
+    result.position == line.position
+      and identical(result.reading, line.reading)
+      and floor.is_square_for(line.position, result.square)
+  }
+
   square = floor.open_square_at(line.position) else fail :at_line(line.number, :buried_probe)
   Probe { name: line.name, position: line.position, square, reading: line.reading }
 }
