@@ -1,4 +1,3 @@
-import ./geometry { Point, Rectangle }
 import ./plan { Reading }
 import ./plan_text
 
@@ -39,6 +38,10 @@ test "a reading is rounded once, and not by way of an F32" {
   expect filled.cells.all(cell => cell.to_f32() == 20.015625)
 }
 
+test "a reading of -0 keeps its sign" {
+  expect fill(plan_text.parse("floor 1 1\nprobe p 0 0 -0"), 1000).cells == [F16.from_bits(0x8000)]
+}
+
 test "two probes in one cell are refused, even if they agree" {
   plan = plan_text.parse("floor 4 2\nprobe a 2 1 20\nprobe b 0 0 20\nprobe c 2.999 1.5 20")
   expect fill(plan, 1000) fails :shared_cell(SharedCell {
@@ -67,43 +70,78 @@ type Sketch {
   probes: List<(Small, Small, Reading)>,
 }
 
-// Folds the racks and probes onto the floor, and leaves out the probes that are then buried.
-fn Sketch.plan(self) -> Plan? {
-  obstacles = @racks.first_items(4).map(((x, y, width, depth)) => Rectangle {
+type ModelRack { x: Int, y: Int, width: Int, depth: Int }
+type ModelProbe { x: Int, y: Int, reading: Reading }
+
+// The model takes each cell by itself, in F64, straight from the rules. It reaches the program only
+// as a plan's text, so the two share no code.
+type Model { width: Int, depth: Int, racks: List<ModelRack>, probes: List<ModelProbe> }
+
+// Folds the racks and probes onto the floor.
+fn Sketch.model(self) -> Model {
+  racks = @racks.first_items(4).map(((x, y, width, depth)) => ModelRack {
     x: x % @width,
     y: y % @depth,
     width: 1 + width % (@width - x % @width),
     depth: 1 + depth % (@depth - y % @depth),
   })
 
-  floor = Floor { width: @width, depth: @depth, obstacles }
-  probes = @probes.first_items(8).filter_map(((x, y, reading)) => {
-    position = Point { x: x % (@width + 1), y: y % (@depth + 1) }
-    Probe { name: "p", position, square: try floor.open_square_at(position), reading }
-  })
+  probes = @probes.first_items(8)
+    .map(((x, y, reading)) => ModelProbe { x: x % (@width + 1), y: y % (@depth + 1), reading })
 
-  if probes.is_empty() { none } else { Plan(floor, probes) }
+  Model { width: @width, depth: @depth, racks, probes }
 }
 
-// The model takes each cell by itself, in F64, straight from the rules.
-fn model_probes_in(plan: Plan, size: Int, column: Int, row: Int) -> List<Probe> {
-  plan.probes.filter(
-    probe => column * size <= probe.square.x < (column + 1) * size
-      and row * size <= probe.square.y < (row + 1) * size
-  )
+fn meters(millimeters: Int) -> Text { "{millimeters / 1000}.{(millimeters % 1000).zero_pad(3)}" }
+
+// Plain formatting would drop the sign of -0.
+fn degrees(reading: F64) -> Text {
+  if reading.bits() == (-0.0).bits() { "-0" } else { "{reading}" }
 }
 
-fn model_mean_at(plan: Plan, x: F64, y: F64) -> F64? {
-  if x >= F64(plan.floor.width) or y >= F64(plan.floor.depth) { return none }
-  for rack in plan.floor.obstacles {
-    if F64(rack.x) <= x < F64(rack.x + rack.width) and F64(rack.y) <= y < F64(rack.y + rack.depth) {
-      return none
+// The probes begin on line 2, before the racks that they have to avoid.
+fn Model.text(self) -> Text {
+  var text = "floor {meters(@width)} {meters(@depth)}\n"
+  for probe in @probes {
+    text.add("probe p {meters(probe.x)} {meters(probe.y)} {degrees(probe.reading)}\n")
+  }
+
+  for rack in @racks {
+    corner = "{meters(rack.x)} {meters(rack.y)}"
+    text.add("rack r {corner} {meters(rack.width)} {meters(rack.depth)}\n")
+  }
+
+  text
+}
+
+fn Model.is_open(self, x: F64, y: F64) -> Bool {
+  0.0 <= x < F64(@width)
+    and 0.0 <= y < F64(@depth)
+    and not @racks.any(
+      rack => F64(rack.x) <= x < F64(rack.x + rack.width)
+        and F64(rack.y) <= y < F64(rack.y + rack.depth)
+    )
+}
+
+// Nudges a probe onto open floor, and returns its column and row, or none if it's buried.
+fn Model.cell_of(self, probe: ModelProbe, size: Int) -> (Int, Int)? {
+  for y in [F64(probe.y) + 0.25, F64(probe.y) - 0.25] {
+    for x in [F64(probe.x) + 0.25, F64(probe.x) - 0.25] {
+      if @is_open(x, y) { return (cells_before(x, size), cells_before(y, size)) }
     }
   }
 
+  none
+}
+
+fn cells_before(length: F64, size: Int) -> Int {
+  (length / F64(size)).floor().to_int() else panic("the floor is small")
+}
+
+fn Model.mean_at(self, x: F64, y: F64) -> F64 {
   var weights = 0.0, total = 0.0
-  for probe in plan.probes {
-    weight = (x - F64(probe.position.x)).hypot(y - F64(probe.position.y)).pow(-2.0)
+  for probe in @probes {
+    weight = (x - F64(probe.x)).hypot(y - F64(probe.y)).pow(-2.0)
     weights += weight
     total += weight * probe.reading
   }
@@ -111,33 +149,63 @@ fn model_mean_at(plan: Plan, x: F64, y: F64) -> F64? {
   total / weights
 }
 
-test "matches a plain model" (sketch: Sketch, size: CellSize) {
-  plan = sketch.plan() else return
-  columns = (sketch.width + size - 1) / size
-  rows = (sketch.depth + size - 1) / size
-  residents =
-    List.filled_by(columns * rows, at => model_probes_in(plan, size, at % columns, at / columns))
-  if residents.any(probes => probes.size > 1) {
+fn check_against(take model: Model, size: CellSize) {
+  // A buried probe is refused. The rest of the plan is then tried without any.
+  if model.probes.find_where(probe => model.cell_of(probe, size) is none) is some(buried) {
+    expect plan_text.parse(model.text()) fails :at_line(buried + 2, :buried_probe)
+    model.probes = model.probes.filter(probe => model.cell_of(probe, size) is not none)
+  }
+
+  if model.probes.is_empty() {
+    expect plan_text.parse(model.text()) fails :no_probes
+    return
+  }
+
+  plan = plan_text.parse(model.text())
+  homes = model.probes.filter_map(probe => model.cell_of(probe, size))
+  if Set.of(homes).size < homes.size {
     expect fill(plan, size) fails :shared_cell(_)
     return
   }
 
   filled = fill(plan, size)
+  columns = (model.width + size - 1) / size
+  rows = (model.depth + size - 1) / size
   expect filled.layout == Layout { columns, rows, cell_size: size }
 
   // The F32 sums may be off by a few millionths of the largest reading, before they're rounded.
-  slack = 1e-5 * (plan.probes.map(probe => probe.reading.abs()).max() else panic("it has a probe"))
-  rounded = plan.probes.map(probe => F16.from_f64(probe.reading).to_f32())
+  slack = 1e-5 * (model.probes.map(probe => probe.reading.abs()).max() else panic("it has a probe"))
+  rounded = model.probes.map(probe => F16.from_f64(probe.reading).to_f32())
   for at, cell in filled.cells {
     (x, y) = ((F64(at % columns) + 0.5) * F64(size), (F64(at / columns) + 0.5) * F64(size))
-    if residents[at] is [probe] {
-      expect cell == F16.from_f64(probe.reading)
-    } else if model_mean_at(plan, x, y) is some(mean) {
-      value = cell.to_f32()
+    if homes.find((at % columns, at / columns)) is some(index) {
+      expect cell == F16.from_f64(model.probes[index].reading)
+    } else if model.is_open(x, y) {
+      (mean, value) = (model.mean_at(x, y), cell.to_f32())
       expect F16.from_f64(mean - slack).to_f32() <= value <= F16.from_f64(mean + slack).to_f32()
       expect rounded.any(low => low <= value) and rounded.any(high => value <= high)
     } else {
       expect cell.bits() == 0x7e00
     }
   }
+}
+
+test "matches a plain model" (sketch: Sketch, size: CellSize) {
+  check_against(sketch.model(), size)
+}
+
+// Generated probes seldom land where racks and the lines between cells meet.
+test "matches the model for each way that racks can surround a probe" {
+  covered = each(0..16)
+  (x, y) = (each(5..=7), each(5..=7))
+  racks = [0, 1, 2, 3]
+    .filter(corner => ((covered >> corner) & 1) == 1)
+    .map(corner => ModelRack { x: x - corner % 2 * 2, y: y - corner / 2 * 2, width: 2, depth: 2 })
+
+  probes: List<ModelProbe> = [
+    ModelProbe { x, y, reading: 31.0 },
+    ModelProbe { x: 0, y: 12, reading: 18.0 },
+  ]
+
+  check_against(Model { width: 12, depth: 12, racks, probes }, each(1, 2, 3))
 }
