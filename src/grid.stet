@@ -26,7 +26,7 @@ pub table Damaged | message: Str {
 pub fn Grid.encode(self) -> List<u8> {
   // The header's dimensions match the number of cells that follow it.
   claim result.size == 16 + 2 * Int(result.load_le32(4)) * Int(result.load_le32(8))
-  claim result.load_le32(4) == @layout.columns and result.load_le32(8) == @layout.rows
+  claim has_header(result, @layout)
 
   // Each cell is written bit for bit.
   claim every at, cell in @cells { result.load_le16(16 + 2 * at) == cell.bits() }
@@ -48,6 +48,9 @@ pub fn decode(file: [u8]) -> Grid fails Damaged {
     file.size == 16 + 2 * Int(file.load_le32(4)) * Int(file.load_le32(8))
   }
 
+  // The grid has the columns, rows and cell size that the header gives.
+  claim if succeeds { has_header(file, result.layout) }
+
   // Each cell is read bit for bit.
   claim if succeeds {
     every at, cell in result.cells { file.load_le16(16 + 2 * at) == cell.bits() }
@@ -60,6 +63,14 @@ pub fn decode(file: [u8]) -> Grid fails Damaged {
   cells = file[header_size..].load_le16s(bits => F16.from_bits(bits))
   if not cells.all(cell => is_finite(cell) or cell == no_value) { fail :bad_cell }
   Grid { layout, cells }
+}
+
+spec fn has_header(file: [u8], layout: Layout) -> Bool {
+  file.size >= 16
+    and file[..4] == "RIH1".bytes
+    and file.load_le32(4) == layout.columns
+    and file.load_le32(8) == layout.rows
+    and file.load_le32(12) == layout.cell_size
 }
 
 fn decode_layout(header: [u8]) -> Layout? {
