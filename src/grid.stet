@@ -65,6 +65,16 @@ pub fn decode(file: [u8]) -> Grid fails Damaged {
   Grid { layout, cells }
 }
 
+// A grid that was written is accepted again, and comes back just as it was.
+pub proof fn reads_back(grid: Grid) {
+  require every cell in grid.cells { is_valid(cell) }
+
+  claim decode(grid.encode()) == grid
+}
+
+// A cell holds a temperature, or the mark for no value.
+pub spec fn is_valid(cell: F16) -> Bool { cell.to_f32().is_finite() or cell.bits() == 0x7e00 }
+
 spec fn has_header(file: [u8], layout: Layout) -> Bool {
   file.size >= 16
     and file[..4] == "RIH1".bytes
@@ -83,4 +93,8 @@ fn decode_layout(header: [u8]) -> Layout? {
 }
 
 // The infinities and the NaNs have all of their exponent's bits set.
-fn is_finite(cell: F16) -> Bool { (cell.bits() & 0x7c00) != 0x7c00 }
+fn is_finite(cell: F16) -> Bool {
+  claim if cell.to_f32().is_finite() { result }
+
+  (cell.bits() & 0x7c00) != 0x7c00
+}

@@ -55,6 +55,11 @@ pub fn fill(plan: Plan, cell_size: Extent) -> Grid fails Refused {
     every cell in result.cells { cell == no_value or is_between_readings(cell, plan.probes) }
   }
 
+  // Every cell is one that a grid file can hold, so `grid.reads_back` applies.
+  claim if succeeds {
+    every cell in result.cells { grid.is_valid(cell) }
+  }
+
   // A cell has no value just when it has no probe, and its center isn't on open floor.
   claim if succeeds {
     every at, cell in result.cells {
