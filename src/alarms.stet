@@ -1,5 +1,5 @@
 // Finds the cells that are too hot.
-import ./grid { Grid, no_value }
+import ./grid { Grid, is_increasing, no_value }
 
 // Returns the numbers of the cells above the threshold, in order. It goes by the rounded values, so
 // that the list agrees with the grid file.
@@ -9,6 +9,9 @@ pub fn cells_above(grid: Grid, threshold: F64) -> List<Size> {
   claim every at, cell in grid.cells {
     result.has(at) == (cell != no_value and F64(cell.to_f32()) > threshold)
   }
+
+  // No cell is listed twice, or out of order.
+  claim is_increasing(result)
 
   var found = List<Size>()
   for at, cell in grid.cells {

@@ -16,6 +16,13 @@ pub const no_value = F16.from_bits(0x7e00)
 
 pub data Grid { layout: Layout, cells: List<F16> } where cells.size == layout.cell_count()
 
+// A list of cells' numbers goes a row at a time, and has none twice.
+pub spec fn is_increasing(listed: [Size]) -> Bool {
+  every second in 0..listed.size {
+    every first in 0..second { listed[first] < listed[second] }
+  }
+}
+
 pub table Damaged | message: Str {
   not_a_grid      | "it isn't a grid file"
   bad_header      | "its header has an impossible size"

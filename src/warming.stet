@@ -1,6 +1,6 @@
 // Compares two grids of one floor.
 import half { F16 }
-import ./grid { Grid, no_value }
+import ./grid { Grid, is_increasing, no_value }
 
 pub type Mismatch {}
 
@@ -22,6 +22,9 @@ pub fn warmed_cells(before: Grid, after: Grid, margin: F64) -> List<Size> fails 
     }
   }
 
+  // No cell is listed twice, or out of order.
+  claim if succeeds { is_increasing(result) }
+
   if before.layout != after.layout { fail Mismatch {} }
   var found = List<Size>()
   for at, earlier in before.cells {
@@ -37,6 +40,11 @@ pub fn warmed_cells(before: Grid, after: Grid, margin: F64) -> List<Size> fails 
 // Counts the cells that can't be compared because just one grid blocks them, as when a rack moved.
 pub fn count_blocked_in_one(before: Grid, after: Grid) -> Int {
   require before.layout == after.layout
+
+  claim result == range_list(0, before.cells.size).count(
+    at => (before.cells[at] == no_value and after.cells[at] != no_value)
+      or (before.cells[at] != no_value and after.cells[at] == no_value)
+  )
 
   var count = 0
   for at, earlier in before.cells {
