@@ -41,6 +41,21 @@ type Margin = F64 where it >= 0.0, "can't be negative"
 type Refused { message: Text }
 
 fn fill(plan_path: Path, options: FillOptions) {
+  // All that's saved is the grid of an accepted plan, so a refused one leaves the old file alone.
+  claim never uses files except [files.read, io.is_same_file, io.save]
+  claim before io.save(_, bytes, _) {
+    any io.read_text(path, _) returned contents {
+      path == plan_path
+        and bytes == heatmap.fill(plan_text.parse(contents), options.cell.units).encode()
+    }
+  }
+
+  // The alarms are those of the grid that was saved, at the threshold that was given.
+  claim before report.write_alarms(shown, alarmed, _) {
+    alarmed == alarms.cells_above(shown, options.threshold)
+      and any io.save(_, bytes, _) returned _ { bytes == shown.encode() }
+  }
+
   out = options.out.path()
   if io.is_same_file(plan_path, out) { fail Refused { message: "the grid would replace the plan" } }
   text = io.read_text(plan_path)
@@ -52,6 +67,17 @@ fn fill(plan_path: Path, options: FillOptions) {
 }
 
 fn compare(before_path: Path, after_path: Path, options: CompareOptions) {
+  claim never uses files except [files.read]
+
+  // The list is of the rise from the first file to the second, at the margin that was given.
+  claim before report.write_warming(earlier, later, warmed, _) {
+    warmed == warming.warmed_cells(earlier, later, options.rise)
+      and (any io.read(path, _) returned file {
+        path == before_path and grid.decode(file) == earlier
+      })
+      and (any io.read(path, _) returned file { path == after_path and grid.decode(file) == later })
+  }
+
   before = read_grid(before_path, "first")
   after = read_grid(after_path, "second")
   listed = warming.warmed_cells(before, after, options.rise) catch _ {
