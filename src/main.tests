@@ -50,6 +50,11 @@ test "a refused plan leaves the last grid alone" with scenarios {
       == failure(1, "line 2: a reading has to be a number from -65504 to 65504")
     expect run_command("fill morning -c 3 -t 27 -o grid")
       == failure(1, "probes a and b are both in the cell at column 0, row 0")
+    write_file("bare", "floor 4 1\n")
+    expect run_command("fill bare -c 1 -t 27 -o grid") == failure(1, "the plan has no probes")
+    write_file("vast", "floor 2000000 2000000\nprobe a 0 0 20\n")
+    expect run_command("fill vast -c 0.001 -t 27 -o grid")
+      == failure(1, "the grid would have more cells than memory can hold")
     expect read_file("grid") == "the last grid"
   })
 }
@@ -126,5 +131,41 @@ test "compare refuses grids that don't match, and other files" with scenarios {
     expect run_command("compare morning a")
       == failure(1, "can't use the first grid: it isn't a grid file")
     expect run_command("compare a x") == failure(2, "\"x\": no such file or folder")
+  })
+}
+
+test "compare refuses grids with as many cells, but in other places" with scenarios {
+  with_tool(() => {
+    make_grid("morning", "1", "a")
+    write_file("doubled", "floor 8 2\nprobe a 1 1 40\n")
+    make_grid("doubled", "2", "coarse")
+    expect run_command("compare a coarse")
+      == failure(1, "the grids don't match: 4 by 1 cells of 1.000 m, and 4 by 1 cells of 2.000 m")
+    write_file("turned", "floor 1 4\nprobe a 1 1 40\n")
+    make_grid("turned", "1", "tall")
+    expect run_command("compare a tall")
+      == failure(1, "the grids don't match: 4 by 1 cells of 1.000 m, and 1 by 4 cells of 1.000 m")
+  })
+}
+
+test "a rise that would hide every cell is refused" with scenarios {
+  with_tool(() => {
+    make_grid("morning", "1", "a")
+    for rise in ["nan", "inf", "1e999"] {
+      expect run_command("compare a a --rise {rise}").exit_code == 2
+    }
+  })
+}
+
+test "compare refuses a grid that was cut short, and lists nothing" with scenarios {
+  with_tool(() => {
+    make_grid("morning", "1", "a")
+    make_grid("evening", "1", "b")
+    whole = read_file_bytes("b") else panic("it was just written")
+    write_file("b", whole[..whole.size - 2])
+    expect run_command("compare a b") == failure(
+      1,
+      "can't use the second grid: its header doesn't match the number of cells that follow",
+    )
   })
 }
