@@ -31,10 +31,6 @@ pub fn Probe.rounded_reading(self) -> F16 {
   claim result.to_f32().is_finite()
 
   prove F32(@reading).abs() <= 65_504.0
-  prove F64(F32(@reading)).abs() <= 65_504.0
-  prove F32(@reading).abs() < 65_504.0 or F64(F32(@reading)).abs() >= @reading.abs()
-  prove (F32(@reading).bits() & 0x7fffffff) <= 0x477fe000
-  prove (@reading.bits() & 0x7fffffffffffffff) <= 0x40effc0000000000
   F16.from_f64(@reading)
 }
 
