@@ -10,12 +10,12 @@
 2. A cell that contains a probe shows exactly that probe's reading, rounded to half precision.
 3. A plan that puts two probes in one cell is refused.
 4. A blocked cell always holds the one no-value bit pattern, and no other cell does.
-5. The alarm list has every cell that's above the threshold, and never a blocked one.
+5. The alarm list has every cell that's above the threshold, once each, and never a blocked one.
 6. A grid file's header always matches the number of cells that follow.
-7. A comparison lists just the cells that warmed, and never compares different places.
+7. A comparison lists just the cells that warmed, once each, and never compares different places.
 
 ## Other rules
-- A probe on a line between cells is in the cell with the higher column or row, unless a rack or a wall is on that side. Then it's in the cell on the open side. At a rack's corner, where it could have just one of the two, it gets the higher row.
+- A probe on a line between cells is in the cell with the higher column or row, unless a rack or a wall is on that side. Then it's in the cell on the open side. At a rack's corner, open floor on the side of the higher rows is chosen first, even if that means the lower column.
 - A rack or a probe past the floor's edge is refused, and so is a plan with no probes. Racks may overlap.
 - A name is one word. Names are only used in messages, and may repeat.
 - Temperatures have no unit, so the readings and the threshold just have to share one. A reading beyond ±65,504, the range of a half float, is refused.

@@ -56,26 +56,39 @@ Every number is little-endian.
 
 ## What's proved
 
-For every plan, once it has been read:
+For every plan, once its lines have been read as numbers:
 
 - Every filled cell lies between the lowest and highest readings, each rounded to half precision. The code ensures that by limiting each mean to that range.
-- A cell that contains a probe holds exactly that probe's reading, rounded to half precision.
-- A plan that puts two probes in one cell is refused. The only other refusal at this stage is of a grid too large to address.
-- Blocked cells hold the one no-value pattern, and no other cell does.
+- A probe's cell has the probe's position inside it or on its edge. On a line between cells, it's on a side where open floor touches the probe, chosen as [NOTES.md](NOTES.md) says.
+- That cell holds exactly the probe's reading, rounded to half precision.
+- A plan that puts two probes in one cell is refused. The only other refusal, once the probes are placed, is of a grid too large to address.
+- A cell holds the one no-value pattern exactly when it has no probe, and its center is under a rack or a blocked area, or past the floor's edge.
+- The grid's bytes are accepted again, and give the same grid.
 
 For every grid:
 
 - The cells chosen for the alarm list are exactly those that have a value above the threshold, so never a blocked one.
-- The cells chosen by a comparison are exactly those that have a value in both grids and rose by more than `--rise`. Grids that differ in columns, rows or cell size are refused.
-- The header that's written matches the number of cells that follow, and a file where it doesn't is refused. Cells are written and read bit for bit, and no file can make the decoder panic.
+- The cells chosen by a comparison are exactly those that have a value in both grids and rose by more than `--rise`. Grids that differ in columns, rows or cell size are refused. The count of the cells that only one grid blocks is exact.
+- In both, each cell is chosen once, and in order.
+- The header that's written has the grid's columns, rows and cell size, and a grid that's read has those of its header.
+- The header matches the number of cells that follow, and a file where it doesn't is refused. Cells are written and read bit for bit, and no file can make the decoder panic.
+
+For the commands:
+
+- `fill` saves nothing but the grid of the plan that it read, at the given cell size, so a refused plan leaves the old file alone. It chooses its alarms from the grid that it saved, by the given threshold.
+- `compare` changes no file, and chooses its cells by the rise from the first file to the second.
+
+These proofs stop where the chosen cells are turned into text. Apart from the decoder's, they don't rule out a panic, and none rules out running out of memory.
 
 ## What's only tested
 
 - That the values between probes are the weighted means. They're compared with a plain model on generated plans, and with a Python reference on a hall of 3,840 probes. The sums are in single precision, so a mean that's almost halfway between two half floats may round either way.
-- Reading the plan's text, and choosing the cell for a probe that's on a line between cells.
-- That a grid file which was written is accepted again.
-- The command line, and the text of the lists.
+- Reading the plan's text: that each line becomes the right rack or probe, and which plans are refused there, as for a probe inside a rack. The plain model gives the program its plans as text, and places the probes by itself.
+- That a grid file is refused if a cell holds an infinity or another NaN. All 65,536 patterns are tried.
+- The command line and the exit codes, that a run does save and print, and the text of the lists.
 - That a crash, a failing disk or a second run leaves a whole grid file, either the old or the new.
+
+Array bounds, overflow and the conditions on types, such as that a rack is within the floor, are checked at run time wherever the compiler can't rule out a failure.
 
 The grid file has no checksum, so damage that turns one temperature into another goes unnoticed.
 
