@@ -22,7 +22,8 @@
 - A reading is read as a double and then rounded to half precision, ties to even. So only about its first 16 digits count.
 - A length with a fraction of a millimeter is refused and not rounded, and so is one over 2,147,483.647 m.
 - A grid is limited only by memory. If an allocation fails, the program says so and exits with 102. Over 2^46 cells, it's refused at once.
-- A refused plan leaves the old grid file as it was, and `--out` can't name the plan itself.
+- A refused plan leaves the old grid file as it was.
+- `--out` can't lead to the plan itself, or to the file or pipe that the list goes to. Either is refused with exit code 1, before anything is written. Both the grid and the list may go to /dev/null.
 - The lists go a row at a time, count columns and rows from 0, and always have a heading. Centers are rounded down to a millimeter, and temperatures to the nearest three decimals.
 - A comparison leaves out cells that only one grid blocks, and counts them on standard error. It takes two grids with the same columns, rows and cell size to be of the same floor.
 - A grid file is refused if a cell holds an infinity, or a NaN other than the no-value pattern.

@@ -58,12 +58,21 @@ fn fill(plan_path: Path, options: FillOptions) {
 
   out = options.out.path()
   if io.is_same_file(plan_path, out) { fail Refused { message: "the grid would replace the plan" } }
+  if collides_with_list(out) {
+    fail Refused { message: "the grid and the list would both go to standard output" }
+  }
+
   text = io.read_text(plan_path)
   plan = plan_text.parse(text) catch e { fail Refused { message: "{e}" } }
   filled = heatmap.fill(plan, options.cell.units) catch e { fail Refused { message: "{e}" } }
   io.save(out, filled.encode())
   listed = alarms.cells_above(filled, options.threshold)
   io.with_stdout(write => report.write_alarms(filled, listed, write))
+}
+
+// A file or a pipe can't take both the grid and the list. A device such as /dev/null keeps neither.
+fn collides_with_list(out: Path) -> Bool {
+  io.is_same_file(out, "/dev/stdout") and io.stat(out)?.kind != :char_device
 }
 
 fn compare(before_path: Path, after_path: Path, options: CompareOptions) {
