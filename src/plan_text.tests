@@ -68,3 +68,8 @@ test "a damaged plan is read or refused, without a panic" (position: u16, new_by
   if new_byte is some(byte) { bytes[at] = byte } else { bytes.truncate(at) }
   _ = parse(bytes.utf8_lossy()) catch _ { return }
 }
+
+test "a comment doesn't swallow the probe after a lone carriage return" {
+  plan = parse("floor 4 1\nprobe a 0.5 0.5 20 # ok\rprobe b 2.5 0.5 40\r")
+  expect plan.probes.map(probe => probe.name) == ["a", "b"]
+}
