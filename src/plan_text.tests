@@ -73,3 +73,30 @@ test "a comment doesn't swallow the probe after a lone carriage return" {
   plan = parse("floor 4 1\nprobe a 0.5 0.5 20 # ok\rprobe b 2.5 0.5 40\r")
   expect plan.probes.map(probe => probe.name) == ["a", "b"]
 }
+
+table LineEnd | text: Str {
+  lf          | "\n"
+  cr_lf       | "\r\n"
+  cr          | "\r"
+}
+
+// How one line is written. None of it changes what the line says.
+type Style { has_tabs: Bool, comment: Text?, end: LineEnd }
+
+fn Style.write(self, line: Str) -> Text {
+  gap = if @has_tabs { "\t" } else { " " }
+  comment = @comment.map(words => "#" + words.replace("\r", "").replace("\n", "")) else ""
+  gap + line.replace(" ", gap) + comment + @end.text
+}
+
+test "comments, spacing and line ends change neither a plan nor the line that's blamed" (
+  styles: [Style; 6],
+) {
+  lines = ["", "floor 6 4.5", "probe a 1 1 20", "rack r 2 2 1 1", "", "probe b 5 1 40"]
+  var text = ""
+  for index, line in lines { text.add(styles[index].write(line)) }
+
+  (plan, plain) = (parse(text), parse(lines.join("\n")))
+  expect plan.floor == plain.floor and plan.probes == plain.probes
+  expect parse(text + "fan 1 1") fails :at_line(7, :unknown_line)
+}
