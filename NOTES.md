@@ -17,6 +17,7 @@
 ## Other rules
 - A probe on a line between cells is in the cell with the higher column or row, unless a rack or a wall is on that side. Then it's in the cell on the open side. At a rack's corner, open floor on the side of the higher rows is chosen first, even if that means the lower column.
 - A rack or a probe past the floor's edge is refused, and so is a plan with no probes. Racks may overlap.
+- A plan's line ends with LF, CR LF or a lone CR.
 - A name is one word. Names are only used in messages, and may repeat.
 - Temperatures have no unit, so the readings and the threshold just have to share one. A reading beyond ±65,504, the range of a half float, is refused.
 - A reading is read as a double and then rounded to half precision, ties to even. So only about its first 16 digits count.

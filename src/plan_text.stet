@@ -38,7 +38,10 @@ type Draft { floor: Floor? = none, probes: List<ProbeLine> = [] }
 
 pub fn parse(text: Str) -> Plan fails Refused {
   var draft = Draft {}
-  for index, line in text.lines() {
+
+  // `lines` doesn't split at a lone CR, so a comment would run on over the line after one.
+  with_line_feeds = text.replace("\r\n", "\n").replace("\r", "\n")
+  for index, line in with_line_feeds.lines() {
     words = line.cut('#').0.words().list()
     if words.is_empty() { continue }
     draft.add(index + 1, words) catch mistake { fail :at_line(index + 1, mistake) }
