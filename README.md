@@ -75,7 +75,7 @@ For every grid:
 
 For the commands:
 
-- `fill` saves nothing but the grid of the plan that it read, at the given cell size, so a refused plan leaves the old file alone. It chooses its alarms from the grid that it saved, by the given threshold.
+- `fill` saves nothing but the grid of the plan that it read, at the given cell size, so a refused plan leaves the old file alone. It saves only to `--out`, after checking that this isn't the plan. It chooses its alarms from the grid that it saved, by the given threshold.
 - `compare` changes no file, and chooses its cells by the rise from the first file to the second.
 
 These proofs stop where the chosen cells are turned into text. Apart from the decoder's, they don't rule out a panic, and none rules out running out of memory.

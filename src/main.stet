@@ -50,6 +50,11 @@ fn fill(plan_path: Path, options: FillOptions) {
     }
   }
 
+  // The grid goes only to --out, and only once that's known not to be the plan.
+  claim before io.save(path, _, _) {
+    path == options.out.path() and io.is_same_file(plan_path, path) returned false
+  }
+
   // The alarms are those of the grid that was saved, at the threshold that was given.
   claim before report.write_alarms(shown, alarmed, _) {
     alarmed == alarms.cells_above(shown, options.threshold)
