@@ -29,18 +29,18 @@ That prints the lines below. Without `--rise`, it lists every cell that warmed a
     9,7,2.850,2.250,24.094,26.500,2.406
     10,8,3.150,2.550,24.313,26.328,2.016
 
-The exit code is 0 whether or not any cell is listed. It's 1 if a plan or a grid is refused, and 2 for a wrong command line or a file that can't be read or written.
+The exit code is 0 whether or not any cell is listed. It's 1 if a plan or a grid is refused, or if `--out` leads to the plan or to where the list goes. It's 2 for any other wrong command line, or a file that can't be read or written.
 
 ## The floor plan
 
-A plan is a text file such as [examples/morning.plan](examples/morning.plan), in which `#` begins a comment. Lengths are in meters from one corner of the floor, with up to three decimals. X and Y of a rack are its corner nearest to that one.
+A plan is a UTF-8 text file such as [examples/morning.plan](examples/morning.plan), in which `#` begins a comment. Lengths are in meters from one corner of the floor, with up to three decimals. X and Y of a rack are its corner nearest to that one.
 
     floor WIDTH DEPTH               # once, before the others
     rack NAME X Y WIDTH DEPTH
     blocked NAME X Y WIDTH DEPTH    # a pillar, a cooler or the like
     probe NAME X Y READING          # in the aisle, or on a rack's face
 
-A cell is blocked if it has no probe, and its center is under a `rack` or `blocked` area or past the floor's edge. Any other cell without a probe gets the mean of all the readings, each weighted by one over the square of its distance from the cell's center.
+A cell is blocked if it has no probe, and its center is under a `rack` or `blocked` area or past the floor's edge. A center that's exactly on a rack's face or a wall goes by what's on its side of higher X and Y. Any other cell without a probe gets the mean of all the readings, each weighted by one over the square of its distance from the cell's center.
 
 ## The grid file
 
@@ -62,7 +62,7 @@ For every plan, once its lines have been read as numbers:
 - A probe's cell has the probe's position inside it or on its edge. On a line between cells, it's on a side where open floor touches the probe, chosen as [NOTES.md](NOTES.md) says.
 - That cell holds exactly the probe's reading, rounded to half precision.
 - A plan that puts two probes in one cell is refused. The only other refusal, once the probes are placed, is of a grid too large to address.
-- A cell holds the one no-value pattern exactly when it has no probe, and its center is under a rack or a blocked area, or past the floor's edge.
+- A cell holds the one no-value pattern exactly when it has no probe, and its center is under a rack or a blocked area, or on or past the floor's edge.
 - The grid's bytes are accepted again, and give the same grid.
 
 For every grid:
@@ -82,10 +82,11 @@ These proofs stop where the chosen cells are turned into text. Apart from the de
 
 ## What's only tested
 
-- That the values between probes are the weighted means. They're compared with a plain model on generated plans, and with a Python reference on a hall of 3,840 probes. The sums are in single precision, so a mean that's almost halfway between two half floats may round either way.
+- That the values between probes are the weighted means. They're compared with a plain model on generated plans, and with a Python reference on a hall of 3,840 probes. The sums are in single precision, so a mean that's almost halfway between two half floats may round either way. That error grows with the number of probes: with 83,500 of them, a cell was 0.014 degrees off, where rounding alone gives at most 0.008.
 - Reading the plan's text: that each line becomes the right rack or probe, and which plans are refused there, as for a probe inside a rack. The plain model gives the program its plans as text, and places the probes by itself.
 - That a grid file is refused if a cell holds an infinity or another NaN. All 65,536 patterns are tried.
 - The command line and the exit codes, that a run does save and print, and the text of the lists.
+- That the grid and the list never land in the same file or pipe.
 - That a crash, a failing disk or a second run leaves a whole grid file, either the old or the new.
 
 Array bounds, overflow and the conditions on types, such as that a rack is within the floor, are checked at run time wherever the compiler can't rule out a failure.
