@@ -1,13 +1,8 @@
 # Notes
 
 ## Open questions about the spec
-- **Which rule wins when a probe's cell is partly under a rack?** Probes hang on rack faces, so this is the usual case, and the cell can't hold both a reading and no value. A cell that contains a probe never counts as blocked. A probe that touches no open floor, as in the middle of a rack, is refused.
-- **Should a row of racks shield one aisle from the probes in the next?** It doesn't. Every probe counts for every cell, by the straight line between them.
 - **Is a cell judged against the threshold before or after rounding?** After, so that the list always agrees with the grid file. At room temperature that can move a value by 0.008 degrees: a reading of 27.005 isn't above 27, and one of 27.2 is above 27.2.
 - **Should a plan have to show that it's complete?** It doesn't, so one that's cut short is used if its last line still reads. The example plan without its last 4 bytes gives a probe 2 degrees in place of 24.1, and three of its five alarms vanish. Requiring a last line such as `end` would catch that, but would refuse today's plans.
-- **Should a grid file say which floor it's of, and carry a checksum?** It has neither. So two different halls are compared if their columns, rows and cell size agree, and one flipped bit can show as a rise of 10 degrees. Either would change the file's format.
-- **Should two probes with one name be refused?** They aren't. If a probe is moved and its old line is left in, the stale reading still counts, unless both are in one cell.
-- **Should the size of a grid have a cap?** It has none below 2^46 cells. `fill` needs 4 bytes for each cell, so a slip such as `--cell 0.001` on a 100 by 60 m hall asks for 24 GB. The system may then kill it with no message.
 
 ## Rules that must always hold
 1. No cell is colder than the coldest probe or hotter than the hottest, once those are rounded to half precision.
@@ -17,16 +12,18 @@
 5. The alarm list has every cell that's above the threshold, once each, and never a blocked one.
 6. A grid file's header always matches the number of cells that follow.
 7. A comparison lists just the cells that warmed, once each, and never compares grids that differ in columns, rows or cell size.
+8. No grid is made from a plan that has two probes with one name.
+9. `fill` refuses a grid of more than 100,000,000 cells, before it takes the memory.
 
 ## Other rules
 - A probe on a line between cells is in the cell with the higher column or row, unless a rack or a wall is on that side. Then it's in the cell on the open side. At a rack's corner, open floor on the side of the higher rows is chosen first, even if that means the lower column.
-- A rack or a probe past the floor's edge is refused, and so is a plan with no probes. Racks may overlap.
+- A rack or a probe past the floor's edge is refused, and so is a probe that touches no open floor, as in the middle of a rack, and a plan with no probes. Racks may overlap.
 - A plan's line ends with LF, CR LF or a lone CR. A plan that isn't UTF-8, even in a comment, counts as a file that can't be read.
-- A name is one word. Names are only used in messages, and may repeat.
+- A name is one word. Two probes' names match only if they're the same byte for byte, so `a` and `A` differ. Racks and blocked areas may repeat names, and may share one with a probe.
 - Temperatures have no unit, so the readings and the threshold just have to share one. A reading beyond ±65,504, the range of a half float, is refused.
 - A reading is read as a double and then rounded to half precision, ties to even. So only about its first 16 digits count.
 - A length with a fraction of a millimeter is refused and not rounded, and so is one over 2,147,483.647 m.
-- A grid is limited only by memory. If an allocation fails, the program says so and exits with 102. Over 2^46 cells, it's refused at once.
+- Blocked cells count toward `fill`'s limit. `compare` opens a grid of up to 2^46 cells, if memory allows. If an allocation fails, the program says so and exits with 102.
 - A refused plan leaves the old grid file as it was.
 - `--out` can't lead to the plan itself, or to the file or pipe that the list goes to. Either is refused with exit code 1, before anything is written. Both the grid and the list may go to /dev/null.
 - `--out` can't be a named pipe, or the shell's `>(…)`.

@@ -40,7 +40,7 @@ A plan is a UTF-8 text file such as [examples/morning.plan](examples/morning.pla
     blocked NAME X Y WIDTH DEPTH    # a pillar, a cooler or the like
     probe NAME X Y READING          # in the aisle, or on a rack's face
 
-A cell is blocked if it has no probe, and its center is under a `rack` or `blocked` area or past the floor's edge. A center that's exactly on a rack's face or a wall goes by what's on its side of higher X and Y. Any other cell without a probe gets the mean of all the readings, each weighted by one over the square of its distance from the cell's center.
+A cell is blocked if it has no probe, and its center is under a `rack` or `blocked` area or past the floor's edge. A center that's exactly on a rack's face or a wall goes by what's on its side of higher X and Y. Any other cell without a probe gets the mean of all the readings, each weighted by one over the square of its distance from the cell's center. Every probe counts for every cell, even through racks.
 
 ## The grid file
 
@@ -91,7 +91,10 @@ These proofs stop where the chosen cells are turned into text. Apart from the de
 
 Array bounds, overflow and the conditions on types, such as that a rack is within the floor, are checked at run time wherever the compiler can't rule out a failure.
 
-The grid file has no checksum, so damage that turns one temperature into another goes unnoticed.
+## What it can't see
+
+- The grid file doesn't say which floor it's of. So two different halls will be compared, if their grids have the same columns, rows and cell size.
+- The grid file has no checksum, so damage that turns one temperature into another goes unnoticed.
 
 ## Speed
 
