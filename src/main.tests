@@ -169,3 +169,19 @@ test "compare refuses a grid that was cut short, and lists nothing" with scenari
     )
   })
 }
+
+test "a plan that's cut short in a reading or a comment is refused" with scenarios {
+  with_tool(() => {
+    write_file("grid", "the last grid")
+    for last_line in ["probe b 2.5 0.5 3", "# the next ais"] {
+      write_file("half", "floor 3 1\nprobe a 0.5 0.5 20\n{last_line}")
+      expect run_command("fill half --cell 1 --threshold=27 --out grid") == cut_short()
+    }
+
+    expect read_file("grid") == "the last grid"
+  })
+}
+
+fn cut_short() -> CommandResult {
+  failure(1, "the plan seems to be cut short; if it's whole, add a line end after its last line")
+}
