@@ -50,6 +50,13 @@ fn fill(plan_path: Path, options: FillOptions) {
     }
   }
 
+  // No grid is saved from a plan that stops in the middle of a line.
+  claim before io.save(_, _, _) {
+    any io.read_text(path, _) returned contents {
+      path == plan_path and plan_text.has_whole_lines(contents)
+    }
+  }
+
   // The grid goes only to --out, and only once that's known not to be the plan.
   claim before io.save(path, _, _) {
     path == options.out.path() and io.is_same_file(plan_path, path) returned false

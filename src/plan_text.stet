@@ -37,6 +37,8 @@ type ProbeLine { number: Int, name: Text, position: Point, reading: Reading }
 type Draft { floor: Floor? = none, probes: List<ProbeLine> = [] }
 
 pub fn parse(text: Str) -> Plan fails Refused {
+  claim if succeeds { has_whole_lines(text) }
+
   var draft = Draft {}
 
   // `lines` doesn't split at a lone CR, so a comment would run on over the line after one.
@@ -52,6 +54,9 @@ pub fn parse(text: Str) -> Plan fails Refused {
   probes = draft.probes.map(line => place(line, floor))
   Plan(floor, probes)
 }
+
+// The text doesn't stop in the middle of a line.
+pub spec fn has_whole_lines(text: [u8]) -> Bool { text.last() is some('\n' | '\r') }
 
 fn Draft.add(edit self, number: Int, words: [Str]) fails Mistake {
   edit floor = @floor else {

@@ -100,3 +100,26 @@ test "comments, spacing and line ends change neither a plan nor the line that's 
   expect plan.floor == plain.floor and plan.probes == plain.probes
   expect parse(text + "fan 1 1") fails :at_line(7, :unknown_line)
 }
+
+test "wherever a plan is cut, it's refused or it has just the lines before the cut" (
+  styles: [Style; 4],
+) {
+  lines = ["floor 6 4.5", "probe a 1 1 20.25", "", "probe b 5 1 31.5"]
+  readings_so_far: List<List<F64>> = [[], [20.25], [20.25], [20.25, 31.5]]
+  var text = ""
+  for index, line in lines {
+    // The first character of a CR LF is already a line end.
+    style = styles[index]
+    written = style.write(line)
+    for at, character in written.char_list() {
+      text.push_char(character)
+      if at < written.char_count() - style.end.text.size {
+        expect parse(text) fails _
+      } else if index == 0 {
+        expect parse(text) fails :no_probes
+      } else {
+        expect parse(text).probes.map(probe => F64(probe.reading)) == readings_so_far[index]
+      }
+    }
+  }
+}
