@@ -2,7 +2,6 @@
 
 ## Open questions about the spec
 - **Is a cell judged against the threshold before or after rounding?** After, so that the list always agrees with the grid file. At room temperature that can move a value by 0.008 degrees: a reading of 27.005 isn't above 27, and one of 27.2 is above 27.2.
-- **Should a plan have to show that it's complete?** It doesn't, so one that's cut short is used if its last line still reads. The example plan without its last 4 bytes gives a probe 2 degrees in place of 24.1, and three of its five alarms vanish. Requiring a last line such as `end` would catch that, but would refuse today's plans.
 
 ## Rules that must always hold
 1. No cell is colder than the coldest probe or hotter than the hottest, once those are rounded to half precision.
@@ -12,13 +11,14 @@
 5. The alarm list has every cell that's above the threshold, once each, and never a blocked one.
 6. A grid file's header always matches the number of cells that follow.
 7. A comparison lists just the cells that warmed, once each, and never compares grids that differ in columns, rows or cell size.
-8. No grid is made from a plan that has two probes with one name.
+8. No grid is made from a plan that stops in the middle of a line, or that has two probes with one name.
 9. `fill` refuses a grid of more than 100,000,000 cells, before it takes the memory.
 
 ## Other rules
 - A probe on a line between cells is in the cell with the higher column or row, unless a rack or a wall is on that side. Then it's in the cell on the open side. At a rack's corner, open floor on the side of the higher rows is chosen first, even if that means the lower column.
 - A rack or a probe past the floor's edge is refused, and so is a probe that touches no open floor, as in the middle of a rack, and a plan with no probes. Racks may overlap.
-- A plan's line ends with LF, CR LF or a lone CR. A plan that isn't UTF-8, even in a comment, counts as a file that can't be read.
+- An empty plan counts as cut short. A plan that's cut short is refused as that, whatever else is wrong with its lines.
+- A plan that isn't UTF-8, even in a comment, counts as a file that can't be read. That includes one that's cut in the middle of a character.
 - A name is one word. Two probes' names match only if they're the same byte for byte, so `a` and `A` differ. Racks and blocked areas may repeat names, and may share one with a probe.
 - Temperatures have no unit, so the readings and the threshold just have to share one. A reading beyond ±65,504, the range of a half float, is refused.
 - A reading is read as a double and then rounded to half precision, ties to even. So only about its first 16 digits count.

@@ -40,6 +40,8 @@ A plan is a UTF-8 text file such as [examples/morning.plan](examples/morning.pla
     blocked NAME X Y WIDTH DEPTH    # a pillar, a cooler or the like
     probe NAME X Y READING          # in the aisle, or on a rack's face
 
+Every line has to end with LF, CR LF or a lone CR. A plan whose last line doesn't is refused as cut short, even if that line is only spaces or a comment.
+
 A cell is blocked if it has no probe, and its center is under a `rack` or `blocked` area or past the floor's edge. A center that's exactly on a rack's face or a wall goes by what's on its side of higher X and Y. Any other cell without a probe gets the mean of all the readings, each weighted by one over the square of its distance from the cell's center. Every probe counts for every cell, even through racks.
 
 ## The grid file
@@ -76,6 +78,7 @@ For every grid:
 For the commands:
 
 - `fill` saves nothing but the grid of the plan that it read, at the given cell size, so a refused plan leaves the old file alone. It saves only to `--out`, after checking that this isn't the plan. It chooses its alarms from the grid that it saved, by the given threshold.
+- `fill` never saves a grid from a plan that stops in the middle of a line.
 - `compare` changes no file, and chooses its cells by the rise from the first file to the second.
 
 These proofs stop where the chosen cells are turned into text. Apart from the decoder's, they don't rule out a panic, and none rules out running out of memory.
@@ -93,6 +96,7 @@ Array bounds, overflow and the conditions on types, such as that a rack is withi
 
 ## What it can't see
 
+- A plan that's cut exactly between two lines looks whole, so it's used without the lines that are missing. A script can avoid that by writing the plan under another name, and then renaming it.
 - The grid file doesn't say which floor it's of. So two different halls will be compared, if their grids have the same columns, rows and cell size.
 - The grid file has no checksum, so damage that turns one temperature into another goes unnoticed.
 

@@ -14,36 +14,37 @@ fn picture(plan: Str, cell_size: Extent) -> Text {
 }
 
 test "a cell is blocked by what's at its center" {
-  expect picture("floor 4 2\nrack r 0.5 0 2 1\nprobe p 3 1 20", 1000) == "-- -- 20 20 / 20 20 20 20"
-  expect picture("floor 4 2\nrack r 0.501 0 2 1\nprobe p 3 1 20", 1000)
+  expect picture("floor 4 2\nrack r 0.5 0 2 1\nprobe p 3 1 20\n", 1000)
+    == "-- -- 20 20 / 20 20 20 20"
+  expect picture("floor 4 2\nrack r 0.501 0 2 1\nprobe p 3 1 20\n", 1000)
     == "20 -- -- 20 / 20 20 20 20"
-  expect picture("floor 2.5 1.4\nprobe p 0 0 20", 1000) == "20 20 -- / -- -- --"
+  expect picture("floor 2.5 1.4\nprobe p 0 0 20\n", 1000) == "20 20 -- / -- -- --"
 }
 
 test "a probe on a rack's face keeps its reading, though its cell is mostly rack" {
-  expect picture("floor 2 1\nrack r 0.2 0 1.8 1\nprobe p 0.2 0.5 31", 1000) == "31 --"
+  expect picture("floor 2 1\nrack r 0.2 0 1.8 1\nprobe p 0.2 0.5 31\n", 1000) == "31 --"
 }
 
 test "a probe on a line between a rack's cell and an open one is in the open one" {
-  expect picture("floor 3 1\nrack r 1 0 1 1\nprobe a 1 0.5 20\nprobe b 2 0.5 30", 1000)
+  expect picture("floor 3 1\nrack r 1 0 1 1\nprobe a 1 0.5 20\nprobe b 2 0.5 30\n", 1000)
     == "20 -- 30"
 }
 
 test "a probe at the very center of a cell" {
-  expect picture("floor 3 1\nprobe a 0.5 0.5 20\nprobe b 2.5 0.5 30", 1000) == "20 25 30"
+  expect picture("floor 3 1\nprobe a 0.5 0.5 20\nprobe b 2.5 0.5 30\n", 1000) == "20 25 30"
 }
 
 test "a reading is rounded once, and not by way of an F32" {
-  filled = fill(plan_text.parse("floor 9 1\nprobe p 0 0 20.00781251"), 1000)
+  filled = fill(plan_text.parse("floor 9 1\nprobe p 0 0 20.00781251\n"), 1000)
   expect filled.cells.all(cell => cell.to_f32() == 20.015625)
 }
 
 test "a reading of -0 keeps its sign" {
-  expect fill(plan_text.parse("floor 1 1\nprobe p 0 0 -0"), 1000).cells == [F16.from_bits(0x8000)]
+  expect fill(plan_text.parse("floor 1 1\nprobe p 0 0 -0\n"), 1000).cells == [F16.from_bits(0x8000)]
 }
 
 test "two probes in one cell are refused, even if they agree" {
-  plan = plan_text.parse("floor 4 2\nprobe a 2 1 20\nprobe b 0 0 20\nprobe c 2.999 1.5 20")
+  plan = plan_text.parse("floor 4 2\nprobe a 2 1 20\nprobe b 0 0 20\nprobe c 2.999 1.5 20\n")
   expect fill(plan, 1000) fails :shared_cell(SharedCell {
     first: "a",
     second: "c",
@@ -55,7 +56,7 @@ test "two probes in one cell are refused, even if they agree" {
 }
 
 test "a grid that couldn't be addressed is refused" {
-  expect fill(plan_text.parse("floor 2000000 2000000\nprobe a 0 0 20"), 1) fails :too_many_cells
+  expect fill(plan_text.parse("floor 2000000 2000000\nprobe a 0 0 20\n"), 1) fails :too_many_cells
 }
 
 // Generated floors are a few millimeters across, so that edges, centers and probes often coincide.

@@ -20,13 +20,15 @@ pub table Mistake | message: Str {
   buried_probe    | "this probe is on blocked floor; put it in the aisle or on the rack's face"
 }
 
-pub type Refused = at_line(Int, Mistake) | no_probes
+pub type Refused = at_line(Int, Mistake) | no_probes | cut_short
 
 Refused is Shown {
   fn text(self) -> Text {
     match self {
       :at_line(number, mistake) => "line {number}: {mistake.message}"
       :no_probes => "the plan has no probes"
+      :cut_short =>
+        "the plan seems to be cut short; if it's whole, add a line end after its last line"
     }
   }
 }
@@ -38,6 +40,9 @@ type Draft { floor: Floor? = none, probes: List<ProbeLine> = [] }
 
 pub fn parse(text: Str) -> Plan fails Refused {
   claim if succeeds { has_whole_lines(text) }
+
+  // A plan may be read while it's being written, and half of a line can still make sense.
+  if not (text.ends_with("\n") or text.ends_with("\r")) { fail :cut_short }
 
   var draft = Draft {}
 

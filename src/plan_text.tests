@@ -5,6 +5,7 @@ const sample = """
   probe inlet 1.5 1.2 22.4  # on the face of a rack that comes later
   rack A01 1.2 1.2 0.6 1.2
   blocked pillar 5.5 4 0.5 0.5
+
   """
 
 test "a plan with every kind of line" {
@@ -24,7 +25,7 @@ test "a plan with every kind of line" {
 }
 
 fn mistake_in(line: Str) -> Mistake? {
-  _ = parse("{sample}\n{line}") catch refused {
+  _ = parse("{sample}{line}\n") catch refused {
     :at_line(7, mistake) = refused else panic("the wrong line was blamed: {refused}")
     return mistake
   }
@@ -57,16 +58,21 @@ test "a reading has to fit in a half float" {
 }
 
 test "a plan needs a floor and a probe" {
-  expect parse("probe p 1 1 20") fails :at_line(1, :floor_not_first)
-  expect parse("floor 6") fails :at_line(1, :floor_not_first)
-  expect parse(each("", "floor 6 4")) fails :no_probes
+  expect parse("probe p 1 1 20\n") fails :at_line(1, :floor_not_first)
+  expect parse("floor 6\n") fails :at_line(1, :floor_not_first)
+  expect parse(each("\n", "floor 6 4\n")) fails :no_probes
+}
+
+test "a plan with no last line end is cut short, whatever is on that line" {
+  expect parse(sample + each(" ", "\t", "\u{c}", "#", "# done", "fan")) fails :cut_short
+  expect parse(each("", "\u{feff}")) fails :cut_short
 }
 
 test "a damaged plan is read or refused, without a panic" (position: u16, new_byte: u8?) {
   var bytes = copy sample.bytes
   at = Int(position) % bytes.size
   if new_byte is some(byte) { bytes[at] = byte } else { bytes.truncate(at) }
-  _ = parse(bytes.utf8_lossy()) catch _ { return }
+  _ = parse(bytes.utf8_lossy() + each("", "\n")) catch _ { return }
 }
 
 test "a comment doesn't swallow the probe after a lone carriage return" {
@@ -96,9 +102,9 @@ test "comments, spacing and line ends change neither a plan nor the line that's 
   var text = ""
   for index, line in lines { text.add(styles[index].write(line)) }
 
-  (plan, plain) = (parse(text), parse(lines.join("\n")))
+  (plan, plain) = (parse(text), parse(lines.join("\n") + "\n"))
   expect plan.floor == plain.floor and plan.probes == plain.probes
-  expect parse(text + "fan 1 1") fails :at_line(7, :unknown_line)
+  expect parse(text + "fan 1 1\n") fails :at_line(7, :unknown_line)
 }
 
 test "wherever a plan is cut, it's refused or it has just the lines before the cut" (
@@ -114,7 +120,7 @@ test "wherever a plan is cut, it's refused or it has just the lines before the c
     for at, character in written.char_list() {
       text.push_char(character)
       if at < written.char_count() - style.end.text.size {
-        expect parse(text) fails _
+        expect parse(text) fails :cut_short
       } else if index == 0 {
         expect parse(text) fails :no_probes
       } else {
