@@ -185,3 +185,13 @@ test "a plan that's cut short in a reading or a comment is refused" with scenari
 fn cut_short() -> CommandResult {
   failure(1, "the plan seems to be cut short; if it's whole, add a line end after its last line")
 }
+
+const alarm_heading = "column,row,x,y,temperature\n"
+
+test "a reading that equals the threshold raises no alarm" with scenarios {
+  with_tool(() => {
+    write_file("even", "floor 3 1\nprobe a 0.5 0.5 80.6\nprobe b 2.5 0.5 80.6\n")
+    expect run_command("fill even --cell 1 --threshold=80.6 --out grid")
+      == CommandResult { stdout: alarm_heading }
+  })
+}
