@@ -1,5 +1,9 @@
 // Finds the cells that are too hot.
+import half { F16 }
+import ./geometry { Extent }
 import ./grid { Grid, is_increasing, no_value }
+import ./heatmap
+import ./plan { Plan, Reading }
 
 // Returns the numbers of the cells above the threshold, in order. It goes by the rounded values, so
 // that the list agrees with the grid file.
@@ -19,4 +23,24 @@ pub fn cells_above(grid: Grid, threshold: F64) -> List<Size> {
   }
 
   found
+}
+
+// A threshold raises no alarm unless some probe reads higher, as half floats tell readings apart.
+pub proof fn raises_no_false_alarm(plan: Plan, cell_size: Extent, threshold: Reading) {
+  require every probe in plan.probes {
+    probe.rounded_reading().to_f32() <= F16.from_f64(threshold).to_f32()
+  }
+
+  claim if heatmap.fill(plan, cell_size) returns filled {
+    cells_above(filled, threshold).is_empty()
+  }
+
+  if heatmap.fill(plan, cell_size) returns filled {
+    prove every cell in filled.cells {
+      cell == no_value or cell.to_f32() <= F16.from_f64(threshold).to_f32()
+    }
+
+    listed = cells_above(filled, threshold)
+    prove if listed.size > 0 { listed.has(listed[0]) }
+  }
 }
