@@ -1,14 +1,14 @@
 # Notes
 
 ## Open questions about the spec
-- **Is a cell judged against the threshold before or after rounding?** After, so that the list always agrees with the grid file. At room temperature that can move a value by 0.008 degrees: a reading of 27.005 isn't above 27, and one of 27.2 is above 27.2.
+None.
 
 ## Rules that must always hold
 1. No cell is colder than the coldest probe or hotter than the hottest, once those are rounded to half precision.
 2. A cell that contains a probe shows exactly that probe's reading, rounded to half precision.
 3. A plan that puts two probes in one cell is refused.
 4. A blocked cell always holds the one no-value bit pattern, and no other cell does.
-5. The alarm list has every cell that's above the threshold, once each, and never a blocked one.
+5. The alarm list has every cell whose saved value is above the rounded threshold, once each, and never a blocked one. If no probe reads above the threshold, no cell is listed.
 6. A grid file's header always matches the number of cells that follow.
 7. A comparison lists just the cells that warmed, once each, and never compares grids that differ in columns, rows or cell size.
 8. No grid is made from a plan that stops in the middle of a line, or that has two probes with one name.
@@ -22,6 +22,7 @@
 - A name is one word. Two probes' names match only if they're the same byte for byte, so `a` and `A` differ. Racks and blocked areas may repeat names, and may share one with a probe.
 - Temperatures have no unit, so the readings and the threshold just have to share one. A reading beyond ±65,504, the range of a half float, is refused.
 - A reading is read as a double and then rounded to half precision, ties to even. So only about its first 16 digits count.
+- A threshold beyond ±65,504 is accepted, and isn't rounded. So -65,505 lists every cell that has a value. `--rise` is never rounded.
 - A length with a fraction of a millimeter is refused and not rounded, and so is one over 2,147,483.647 m.
 - Blocked cells count toward `fill`'s limit. `compare` opens a grid of up to 2^46 cells, if memory allows. If an allocation fails, the program says so and exits with 102.
 - A refused plan leaves the old grid file as it was.

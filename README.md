@@ -16,6 +16,8 @@ That saves the grid, and prints the cells above 27 degrees as CSV. `x` and `y` a
     9,4,2.850,1.350,28.406
     10,4,3.150,1.350,27.344
 
+The threshold is rounded to half precision just as a reading is, and a cell is listed if its saved value is above that. So a reading that equals the threshold raises no alarm.
+
 To see which cells warmed by more than 2 degrees, once one probe reads higher:
 
     sed 's/24.1$/26.5/' examples/morning.plan > tmp/noon.plan
@@ -66,10 +68,11 @@ For every plan, once its lines have been read as numbers:
 - A plan that puts two probes in one cell is refused. The only other refusal, once the probes are placed, is of a grid too large to address.
 - A cell holds the one no-value pattern exactly when it has no probe, and its center is under a rack or a blocked area, or on or past the floor's edge.
 - The grid's bytes are accepted again, and give the same grid.
+- No cell is chosen for the alarm list unless some probe reads above the threshold, with both rounded to half precision. That's for a threshold within ±65,504.
 
 For every grid:
 
-- The cells chosen for the alarm list are exactly those that have a value above the threshold, so never a blocked one.
+- The cells chosen for the alarm list are exactly those that have a value above the threshold, so never a blocked one. The threshold is first rounded to half precision, unless it's beyond ±65,504.
 - The cells chosen by a comparison are exactly those that have a value in both grids and rose by more than `--rise`. Grids that differ in columns, rows or cell size are refused. The count of the cells that only one grid blocks is exact.
 - In both, each cell is chosen once, and in order.
 - The header that's written has the grid's columns, rows and cell size, and a grid that's read has those of its header.
@@ -87,6 +90,7 @@ These proofs stop where the chosen cells are turned into text. Apart from the de
 
 - That the values between probes are the weighted means. They're compared with a plain model on generated plans, and with a Python reference on a hall of 3,840 probes. The sums are in single precision, so a mean that's almost halfway between two half floats may round either way. That error grows with the number of probes: with 83,500 of them, a cell was 0.014 degrees off, where rounding alone gives at most 0.008.
 - Reading the plan's text: that each line becomes the right rack or probe, and which plans are refused there, as for a probe inside a rack. The plain model gives the program its plans as text, and places the probes by itself.
+- That rounding never puts a lower reading above a higher threshold. It's tried on both sides of every step between two half floats.
 - That a grid file is refused if a cell holds an infinity or another NaN. All 65,536 patterns are tried.
 - The command line and the exit codes, that a run does save and print, and the text of the lists.
 - That the grid and the list never land in the same file or pipe.
@@ -97,6 +101,7 @@ Array bounds, overflow and the conditions on types, such as that a rack is withi
 ## What it can't see
 
 - A plan that's cut exactly between two lines looks whole, so it's used without the lines that are missing. A script can avoid that by writing the plan under another name, and then renaming it.
+- A reading that's barely higher than the threshold may round to the same value, and go unlisted. At a threshold of 27.2, 27.22 is listed and 27.21 isn't. Half floats are 0.016 apart from 16 to 32, 0.031 from there to 64, and 0.063 from there to 128.
 - The grid file doesn't say which floor it's of. So two different halls will be compared, if their grids have the same columns, rows and cell size.
 - The grid file has no checksum, so damage that turns one temperature into another goes unnoticed.
 

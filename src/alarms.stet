@@ -6,23 +6,37 @@ import ./heatmap
 import ./plan { Plan, Reading }
 
 // Returns the numbers of the cells above the threshold, in order. It goes by the rounded values, so
-// that the list agrees with the grid file.
+// that the list agrees with the grid file. The threshold is rounded too, or else a reading that
+// equals it could round to above it.
 pub fn cells_above(grid: Grid, threshold: F64) -> List<Size> {
-  // A cell is listed exactly when it has a value, and that's above the threshold.
+  // A cell is listed exactly when it has a value, and that's above the rounded threshold.
   claim every at in result { at < grid.cells.size }
   claim every at, cell in grid.cells {
-    result.has(at) == (cell != no_value and F64(cell.to_f32()) > threshold)
+    result.has(at)
+      == (cell != no_value
+        and if -65_504.0 <= threshold <= 65_504.0 {
+          cell.to_f32() > F16.from_f64(threshold).to_f32()
+        } else {
+          F64(cell.to_f32()) > threshold
+        })
   }
 
   // No cell is listed twice, or out of order.
   claim is_increasing(result)
 
+  limit = round_threshold(threshold)
   var found = List<Size>()
   for at, cell in grid.cells {
-    if cell != no_value and F64(cell.to_f32()) > threshold { found.push(at) }
+    if cell != no_value and F64(cell.to_f32()) > limit { found.push(at) }
   }
 
   found
+}
+
+// A threshold beyond any reading is left alone, or -65,505 would round up and hide -65,504.
+fn round_threshold(threshold: F64) -> F64 {
+  reading = Reading.of(threshold) else return threshold
+  F64(F16.from_f64(reading).to_f32())
 }
 
 // A threshold raises no alarm unless some probe reads higher, as half floats tell readings apart.

@@ -8,6 +8,8 @@ import server/scenarios {
 const morning = "floor 4 1\nrack A01 3 0 1 1\nprobe a 0.5 0.5 20\nprobe b 2.5 0.5 30\n"
 const evening = "floor 4 1\nrack A01 3 0 1 1\nprobe a 0.5 0.5 19\nprobe b 2.5 0.5 32.5\n"
 
+const alarm_heading = "column,row,x,y,temperature\n"
+
 fn with_tool(scene: fn()) {
   scenarios.run(main, autostart: false, files: [("morning", morning), ("evening", evening)], scene)
 }
@@ -29,8 +31,7 @@ test "fill writes the grid, and lists the cells above the threshold" with scenar
 
 test "with no alarms, the list has only its heading" with scenarios {
   with_tool(() => {
-    expect run_command("fill morning -c 1 -t 30 -o grid")
-      == CommandResult { stdout: "column,row,x,y,temperature\n" }
+    expect run_command("fill morning -c 1 -t 30 -o grid") == CommandResult { stdout: alarm_heading }
   })
 }
 
@@ -186,12 +187,28 @@ fn cut_short() -> CommandResult {
   failure(1, "the plan seems to be cut short; if it's whole, add a line end after its last line")
 }
 
-const alarm_heading = "column,row,x,y,temperature\n"
-
 test "a reading that equals the threshold raises no alarm" with scenarios {
   with_tool(() => {
     write_file("even", "floor 3 1\nprobe a 0.5 0.5 80.6\nprobe b 2.5 0.5 80.6\n")
     expect run_command("fill even --cell 1 --threshold=80.6 --out grid")
       == CommandResult { stdout: alarm_heading }
+  })
+}
+
+test "a higher reading is listed unless it rounds to the same value as the threshold"
+    with scenarios {
+  with_tool(() => {
+    probes = "probe a 0.5 0.5 27.2\nprobe b 1.5 0.5 27.21\nprobe c 2.5 0.5 27.22\n"
+    write_file("close", "floor 3 1\n{probes}")
+    expect run_command("fill close --cell 1 --threshold=27.2 --out grid")
+      == CommandResult { stdout: alarm_heading + "2,0,2.500,0.500,27.219\n" }
+  })
+}
+
+test "a threshold below any reading lists every open cell" with scenarios {
+  with_tool(() => {
+    write_file("coldest", "floor 2 1\nrack R 1 0 1 1\nprobe a 0.5 0.5 -65504\n")
+    expect run_command("fill coldest --cell 1 --threshold=-65505 --out grid")
+      == CommandResult { stdout: alarm_heading + "0,0,0.500,0.500,-65504.000\n" }
   })
 }

@@ -12,7 +12,7 @@ WIDTH, DEPTH, CELL = 100_000, 60_000, 70  # millimeters; the cells don't line up
 COLUMNS, ROWS = -(-WIDTH // CELL), -(-DEPTH // CELL)
 RACK_ROWS = range(1200, DEPTH - 1200, 2400)
 RACK_COLUMNS = range(2000, WIDTH - 2000, 600)
-THRESHOLD, MARGIN, NO_VALUE = 27, 1, 0x7E00
+THRESHOLD, MARGIN, NO_VALUE = 27.2, 1, 0x7E00
 
 rng = random.Random(1)
 
@@ -82,7 +82,7 @@ def fill_and_check(name):
             # The sums are in single precision, so a mean this near a tie may round either way.
             assert half(mean - 0.0005) <= cells[at] <= half(mean + 0.0005), (column, row, mean)
 
-    check_list(alarms, [(at, cell) for at, cell in enumerate(cells) if cell > THRESHOLD])
+    check_list(alarms, [(at, cell) for at, cell in enumerate(cells) if cell > half(THRESHOLD)])
     return cells
 
 
