@@ -3,6 +3,7 @@ import half { F16 }
 import ./geometry { Extent, Layout, Point }
 import ./grid { Grid, no_value }
 import ./plan { Floor, Plan, Probe }
+import ./repeats
 import ./weighting { Field }
 
 pub data SharedCell { first: Text, second: Text, column: Int, row: Int }
@@ -71,7 +72,7 @@ pub fn fill(plan: Plan, cell_size: Extent) -> Grid fails Refused {
 
   layout = Layout.covering(plan.floor.width, plan.floor.depth, cell_size) else fail :too_many_cells
   probe_cells = plan.probes.map(probe => layout.cell_at(probe.square))
-  if first_repeat(probe_cells) is some((first, second)) {
+  if repeats.first_repeat(probe_cells) is some((first, second)) {
     fail :shared_cell(SharedCell {
       first: plan.probes[first].name,
       second: plan.probes[second].name,
@@ -128,7 +129,7 @@ spec fn is_between_readings(cell: F16, probes: [Probe]) -> Bool {
 }
 
 fn set_probe_cells(probes: [Probe], probe_cells: [Size], edit cells: [F16]) {
-  proved require probe_cells.size == probes.size and are_distinct(probe_cells)
+  proved require probe_cells.size == probes.size and repeats.are_distinct(probe_cells)
   proved require every at in probe_cells { at < cells.size }
 
   claim every index, probe in probes { cells[probe_cells[index]] == probe.rounded_reading() }
@@ -137,29 +138,6 @@ fn set_probe_cells(probes: [Probe], probe_cells: [Size], edit cells: [F16]) {
   }
 
   for index, probe in probes { cells[probe_cells[index]] = probe.rounded_reading() }
-}
-
-spec fn are_distinct(numbers: [Size]) -> Bool {
-  every second in 0..numbers.size {
-    every first in 0..second { numbers[first] != numbers[second] }
-  }
-}
-
-// Returns the positions of the first number that repeats, and of its repeat.
-fn first_repeat(numbers: [Size]) -> (Size, Size)? {
-  claim if result is some((first, second)) {
-    first < second < numbers.size and numbers[first] == numbers[second]
-  } else {
-    are_distinct(numbers)
-  }
-
-  var seen = Map<Size, Size>()
-  for at, number in numbers {
-    if seen.get(number) is some(earlier) { return (earlier, at) }
-    seen[number] = at
-  }
-
-  none
 }
 
 // Returns each cell's value as if no probe were in it.
