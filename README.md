@@ -42,7 +42,7 @@ A plan is a UTF-8 text file such as [examples/morning.plan](examples/morning.pla
     blocked NAME X Y WIDTH DEPTH    # a pillar, a cooler or the like
     probe NAME X Y READING          # in the aisle, or on a rack's face
 
-Every line has to end with LF, CR LF or a lone CR. A plan whose last line doesn't is refused as cut short, even if that line is only spaces or a comment.
+Every line has to end with LF, CR LF or a lone CR. A plan whose last line doesn't is refused as cut short, even if that line is only spaces or a comment. A plan is also refused if two probes have the same name, as when one was moved and its old line was left in.
 
 A cell is blocked if it has no probe, and its center is under a `rack` or `blocked` area or past the floor's edge. A center that's exactly on a rack's face or a wall goes by what's on its side of higher X and Y. Any other cell without a probe gets the mean of all the readings, each weighted by one over the square of its distance from the cell's center. Every probe counts for every cell, even through racks.
 
@@ -62,6 +62,7 @@ Every number is little-endian.
 
 For every plan, once its lines have been read as numbers:
 
+- No grid is made from a plan that has two probes with one name.
 - Every filled cell lies between the lowest and highest readings, each rounded to half precision. The code ensures that by limiting each mean to that range.
 - A probe's cell has the probe's position inside it or on its edge. On a line between cells, it's on a side where open floor touches the probe, chosen as [NOTES.md](NOTES.md) says.
 - That cell holds exactly the probe's reading, rounded to half precision.

@@ -103,8 +103,8 @@ fn degrees(reading: F64) -> Text {
 // The probes begin on line 2, before the racks that they have to avoid.
 fn Model.text(self) -> Text {
   var text = "floor {meters(@width)} {meters(@depth)}\n"
-  for probe in @probes {
-    text.add("probe p {meters(probe.x)} {meters(probe.y)} {degrees(probe.reading)}\n")
+  for index, probe in @probes {
+    text.add("probe p{index} {meters(probe.x)} {meters(probe.y)} {degrees(probe.reading)}\n")
   }
 
   for rack in @racks {

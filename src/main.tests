@@ -212,3 +212,24 @@ test "a threshold below any reading lists every open cell" with scenarios {
       == CommandResult { stdout: alarm_heading + "0,0,0.500,0.500,-65504.000\n" }
   })
 }
+
+test "a moved probe's old line gets the plan refused" with scenarios {
+  with_tool(() => {
+    write_file("grid", "the last grid")
+    probes = "probe A4-inlet 0.5 0.5 20\nprobe B1-inlet 1.5 0.5 22\nprobe A4-inlet 2.5 0.5 30\n"
+    write_file("moved", "floor 3 1\n{probes}")
+    expect run_command("fill moved --cell 1 --threshold=27 --out grid")
+      == failure(1, "line 4: there's already a probe named A4-inlet, on line 2")
+    expect read_file("grid") == "the last grid"
+  })
+}
+
+test "a name may repeat on racks and blocked areas, or in another case" with scenarios {
+  with_tool(() => {
+    obstacles = "rack a 0 1 1 1\rrack a 1 1 1 1\rblocked a 2 1 1 1\r"
+    write_file("alike", "floor 3 2\r{obstacles}probe a 0.5 0.5 20\rprobe A 2.5 0.5 30\r")
+    expect run_command("fill alike --cell 1 --threshold=24 --out grid") == CommandResult {
+      stdout: alarm_heading + "1,0,1.500,0.500,25.000\n2,0,2.500,0.500,30.000\n",
+    }
+  })
+}

@@ -1,6 +1,7 @@
 // A floor plan: the floor, what blocks it, and the probes with their latest readings.
 import half { F16 }
 import ./geometry { Extent, Point, Rectangle }
+import ./repeats
 
 // A temperature that a half float can hold.
 pub type Reading = F64 where -65_504.0 <= it <= 65_504.0
@@ -19,9 +20,12 @@ pub type Plan { pub readonly floor: Floor, pub readonly probes: List<Probe> }
   where probes.size > 0 and every probe in probes { floor.has(probe.square) }
   // Each probe's square is the one that its position gives.
   claim every probe in @probes { @floor.is_square_for(probe.position, probe.square) }
+  // No two probes have one name.
+  claim repeats.are_distinct(@probes.map(probe => probe.name))
 
 pub fn Plan.new(take floor: Floor, take probes: List<Probe>) -> Plan {
   proved require every probe in probes { floor.is_square_for(probe.position, probe.square) }
+  proved require repeats.are_distinct(probes.map(probe => probe.name))
   claim result.floor == floor and identical(result.probes, probes)
 
   Plan { floor, probes }  // allow(slow-guard): it looks at each probe once in a run

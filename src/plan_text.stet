@@ -6,6 +6,7 @@
 //   probe NAME X Y READING
 import ./geometry { Extent, Offset, Point, Rectangle }
 import ./plan { Floor, Plan, Probe, Reading }
+import ./repeats
 
 pub table Mistake | message: Str {
   unknown_line    | "expected floor, rack, blocked or probe"
@@ -20,12 +21,15 @@ pub table Mistake | message: Str {
   buried_probe    | "this probe is on blocked floor; put it in the aisle or on the rack's face"
 }
 
-pub type Refused = at_line(Int, Mistake) | no_probes | cut_short
+pub data RepeatedName { name: Text, first_line: Int, second_line: Int }
+pub type Refused = at_line(Int, Mistake) | repeated_name(RepeatedName) | no_probes | cut_short
 
 Refused is Shown {
   fn text(self) -> Text {
     match self {
       :at_line(number, mistake) => "line {number}: {mistake.message}"
+      :repeated_name(RepeatedName { name, first_line, second_line }) =>
+        "line {second_line}: there's already a probe named {name}, on line {first_line}"
       :no_probes => "the plan has no probes"
       :cut_short =>
         "the plan seems to be cut short; if it's whole, add a line end after its last line"
@@ -55,6 +59,14 @@ pub fn parse(text: Str) -> Plan fails Refused {
   }
 
   if draft.probes.is_empty() { fail :no_probes }
+  if repeats.first_repeat(draft.probes.map(line => line.name)) is some((first, second)) {
+    fail :repeated_name(RepeatedName {
+      name: draft.probes[first].name,
+      first_line: draft.probes[first].number,
+      second_line: draft.probes[second].number,
+    })
+  }
+
   floor = draft.floor else panic("a probe is only accepted after the floor")
   probes = draft.probes.map(line => place(line, floor))
   Plan(floor, probes)
@@ -100,9 +112,10 @@ fn read_probe(number: Int, words: [Str], floor: Floor) -> ProbeLine fails Mistak
 }
 
 fn place(line: ProbeLine, floor: Floor) -> Probe fails Refused {
-  // A probe keeps the position and the reading that its line gives.
+  // A probe keeps the name, the position and the reading that its line gives.
   claim if succeeds {
-    result.position == line.position
+    result.name == line.name
+      and result.position == line.position
       and identical(result.reading, line.reading)
       and floor.is_square_for(line.position, result.square)
   }

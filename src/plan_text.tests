@@ -129,3 +129,45 @@ test "wherever a plan is cut, it's refused or it has just the lines before the c
     }
   }
 }
+
+// With so few names, they often repeat. The last two look alike, but aren't the same.
+table Name | text: Str {
+  lower    | "a"
+  upper    | "A"
+  longer   | "aa"
+  accented | "\u{e1}"
+  combined | "a\u{301}"
+}
+
+type Kind = probe | rack | blocked
+
+test "a plan is refused just when two of its probes have one name" (lines: List<(Kind, Name)>) {
+  var text = "floor 9 2\nprobe first 0 0 20\n", earlier = List<(Name, Int)>()
+  for index, (kind, name) in lines {
+    number = index + 3
+    place = if kind == :probe { "{index % 9} 0.5 20" } else { "0 1 1 1" }
+    longer = "{text}{kind.name} {name.text} {place}\n"
+    if kind == :probe and earlier.first_where(probe => probe.0 == name) is some((_, first_line)) {
+      expect parse(longer) fails :repeated_name(RepeatedName {
+        name: name.text,
+        first_line,
+        second_line: number,
+      })
+
+      text.add("# left out\n")
+    } else {
+      text = longer
+      if kind == :probe { earlier.push((name, number)) }
+    }
+  }
+
+  expect parse(text).probes.size == 1 + earlier.size
+}
+
+test "a probe's line is refused if it's there twice, word for word" {
+  expect parse(sample + "probe inlet 1.5 1.2 22.4\n") fails :repeated_name(RepeatedName {
+    name: "inlet",
+    first_line: 4,
+    second_line: 7,
+  })
+}

@@ -57,8 +57,8 @@ def fill_and_check(name):
         for y in RACK_ROWS:
             for x in RACK_COLUMNS:
                 print("rack r", x / 1000, y / 1000, 0.6, 1.2, file=plan)
-        for x, y, reading, _ in probes:
-            print("probe p", x / 1000, y / 1000, reading, file=plan)
+        for index, (x, y, reading, _) in enumerate(probes):
+            print(f"probe p{index}", x / 1000, y / 1000, reading, file=plan)
 
     alarms = run("fill", name + ".plan", "-c", CELL / 1000, "-t", THRESHOLD, "-o", name)
     with open(name, "rb") as grid:
