@@ -31,6 +31,8 @@ That prints the lines below. Without `--rise`, it lists every cell that warmed a
     9,7,2.850,2.250,24.094,26.500,2.406
     10,8,3.150,2.550,24.313,26.328,2.016
 
+`fill` refuses a grid of more than 100,000,000 cells, blocked ones included, so use a larger cell for a larger floor. `compare` still opens larger grids that were saved earlier.
+
 The exit code is 0 whether or not any cell is listed. It's 1 if a plan or a grid is refused, or if `--out` leads to the plan or to where the list goes. It's 2 for any other wrong command line, or a file that can't be read or written.
 
 ## The floor plan
@@ -66,7 +68,7 @@ For every plan, once its lines have been read as numbers:
 - Every filled cell lies between the lowest and highest readings, each rounded to half precision. The code ensures that by limiting each mean to that range.
 - A probe's cell has the probe's position inside it or on its edge. On a line between cells, it's on a side where open floor touches the probe, chosen as [NOTES.md](NOTES.md) says.
 - That cell holds exactly the probe's reading, rounded to half precision.
-- A plan that puts two probes in one cell is refused. The only other refusal, once the probes are placed, is of a grid too large to address.
+- A plan that puts two probes in one cell is refused. The only other refusal, once the probes are placed, is of a grid of more than 100,000,000 cells, and every such grid is refused.
 - A cell holds the one no-value pattern exactly when it has no probe, and its center is under a rack or a blocked area, or on or past the floor's edge.
 - The grid's bytes are accepted again, and give the same grid.
 - No cell is chosen for the alarm list unless some probe reads above the threshold, with both rounded to half precision. That's for a threshold within ±65,504.
@@ -94,6 +96,7 @@ These proofs stop where the chosen cells are turned into text. Apart from the de
 - That rounding never puts a lower reading above a higher threshold. It's tried on both sides of every step between two half floats.
 - That a grid file is refused if a cell holds an infinity or another NaN. All 65,536 patterns are tried.
 - The command line and the exit codes, that a run does save and print, and the text of the lists.
+- That `compare` opens grids of more than 100,000,000 cells.
 - That the grid and the list never land in the same file or pipe.
 - That a crash, a failing disk or a second run leaves a whole grid file, either the old or the new.
 
@@ -108,4 +111,4 @@ Array bounds, overflow and the conditions on types, such as that a rack is withi
 
 ## Speed
 
-Time grows with the number of open cells times the number of probes. On four cores, a 100 by 60 m hall with 480 probes takes 0.4 s in 2 cm cells (15 million), and 16 s and 2.5 GiB in 3 mm cells (667 million). Comparing two of those largest grids takes 27 s and 5.2 GiB if every cell warmed.
+Time grows with the number of open cells times the number of probes. On four cores, a 100 by 60 m hall with 480 probes takes 0.4 s in 2 cm cells (15 million). The largest grid, a 100 by 100 m hall in 1 cm cells with as many probes, takes 2.4 s and 0.4 GiB, or 4.4 s and 0.6 GiB if every open cell is listed. Comparing two of those takes 3.7 s and 0.8 GiB if every open cell warmed.

@@ -4,7 +4,7 @@
 // Each length is stored in 31 bits, which is over 2,000 km.
 pub const max_length = (1 << 31) - 1
 
-// No machine could address more. A smaller grid is limited only by memory.
+// No machine could address more. `fill` has a lower limit, but older grid files may be past that.
 const max_cells = 1 << 46
 
 pub type Meters = Decimal(3)
@@ -43,19 +43,21 @@ pub fn Layout.of(columns: Extent, rows: Extent, cell_size: Extent) -> Layout? {
   Layout { columns, rows, cell_size }
 }
 
-// Returns the fewest cells that cover a floor, or none if there would be too many to address.
-pub fn Layout.covering(width: Extent, depth: Extent, cell_size: Extent) -> Layout? {
-  claim if result is none {
-    width.ceil_div(cell_size) * depth.ceil_div(cell_size) > 1 << 46
-  }
+// Counts the fewest cells that cover a floor, even if they're too many for a Layout.
+pub fn cells_to_cover(width: Extent, depth: Extent, cell_size: Extent) -> Int {
+  width.ceil_div(cell_size) * depth.ceil_div(cell_size)
+}
 
-  claim if result is some(layout) {
-    layout.cell_size == cell_size
-      and (layout.columns - 1) * cell_size < width <= layout.columns * cell_size
-      and (layout.rows - 1) * cell_size < depth <= layout.rows * cell_size
-  }
+// Returns the fewest cells that cover a floor.
+pub fn Layout.covering(width: Extent, depth: Extent, cell_size: Extent) -> Layout {
+  require cells_to_cover(width, depth, cell_size) <= max_cells
 
-  Layout.of(width.ceil_div(cell_size), depth.ceil_div(cell_size), cell_size)
+  claim result.cell_size == cell_size
+    and (result.columns - 1) * cell_size < width <= result.columns * cell_size
+    and (result.rows - 1) * cell_size < depth <= result.rows * cell_size
+  claim result.cell_count() == cells_to_cover(width, depth, cell_size)
+
+  Layout { columns: width.ceil_div(cell_size), rows: depth.ceil_div(cell_size), cell_size }
 }
 
 pub fn Layout.cell_count(self) -> Size { @columns * @rows }

@@ -1,19 +1,15 @@
-fn cover(width: Extent, depth: Extent, cell_size: Extent) -> Layout {
-  Layout.covering(width, depth, cell_size) else panic("the floor is small")
-}
-
 test "the last column and row may hang over the floor's edge" {
-  expect cover(1000, 600, 200) == Layout { columns: 5, rows: 3, cell_size: 200 }
-  expect cover(1001, 599, 200) == Layout { columns: 6, rows: 3, cell_size: 200 }
-  expect cover(1, 1, max_length).cell_count() == 1
+  expect Layout.covering(1000, 600, 200) == Layout { columns: 5, rows: 3, cell_size: 200 }
+  expect Layout.covering(1001, 599, 200) == Layout { columns: 6, rows: 3, cell_size: 200 }
+  expect Layout.covering(1, 1, max_length).cell_count() == 1
 }
 
 test "a grid that couldn't be addressed has no layout" {
-  expect Layout.covering(max_length, max_length, 1) is none
+  expect Layout.of(max_length, max_length, 1) is none
 }
 
 test "cells are numbered a row at a time" {
-  layout = cover(1000, 600, 200)
+  layout = Layout.covering(1000, 600, 200)
   expect layout.cell_at(Point { x: 199, y: 199 }) == 0
   expect layout.cell_at(Point { x: 200, y: 199 }) == 1
   expect layout.cell_at(Point { x: 199, y: 200 }) == 5

@@ -6,24 +6,28 @@ import ./plan { Floor, Plan, Probe }
 import ./repeats
 import ./weighting { Field }
 
+// A slip in the cell size could otherwise ask for all of the machine's memory.
+const max_cells = 100_000_000
+
 pub data SharedCell { first: Text, second: Text, column: Int, row: Int }
-pub type Refused = shared_cell(SharedCell) | too_many_cells
+pub type Refused = shared_cell(SharedCell) | too_many_cells(Int)
 
 Refused is Shown {
   fn text(self) -> Text {
     match self {
       :shared_cell(SharedCell { first, second, column, row }) =>
         "probes {first} and {second} are both in the cell at column {column}, row {row}"
-      :too_many_cells => "the grid would have more cells than memory can hold"
+      :too_many_cells(count) =>
+        "the grid would have {count} cells, and the limit is {max_cells}; use a larger cell"
     }
   }
 }
 
 pub fn fill(plan: Plan, cell_size: Extent) -> Grid fails Refused {
-  // A plan is refused just when two probes share a cell, or its grid couldn't be addressed.
+  // A plan is refused just when two probes share a cell, or it needs over 100,000,000 cells.
   claim fails
     == (has_shared_cell(plan.probes, cell_size)
-      or Layout.covering(plan.floor.width, plan.floor.depth, cell_size) is none)
+      or plan.floor.width.ceil_div(cell_size) * plan.floor.depth.ceil_div(cell_size) > 100_000_000)
   claim if succeeds {
     Layout.covering(plan.floor.width, plan.floor.depth, cell_size) == result.layout
   }
@@ -70,7 +74,10 @@ pub fn fill(plan: Plan, cell_size: Extent) -> Grid fails Refused {
     }
   }
 
-  layout = Layout.covering(plan.floor.width, plan.floor.depth, cell_size) else fail :too_many_cells
+  cell_count = geometry.cells_to_cover(plan.floor.width, plan.floor.depth, cell_size)
+  if cell_count > max_cells { fail :too_many_cells(cell_count) }
+
+  layout = Layout.covering(plan.floor.width, plan.floor.depth, cell_size)
   probe_cells = plan.probes.map(probe => layout.cell_at(probe.square))
   if repeats.first_repeat(probe_cells) is some((first, second)) {
     fail :shared_cell(SharedCell {
@@ -79,6 +86,12 @@ pub fn fill(plan: Plan, cell_size: Extent) -> Grid fails Refused {
       column: probe_cells[first] % layout.columns,
       row: probe_cells[first] / layout.columns,
     })
+  }
+
+  prove every second in 0..plan.probes.size {
+    every first in 0..second {
+      not must_share_cell(plan.probes[first].position, plan.probes[second].position, cell_size)
+    }
   }
 
   var cells = interpolate(plan.floor, Field.new(plan.probes, cell_size), layout)
@@ -142,6 +155,7 @@ fn set_probe_cells(probes: [Probe], probe_cells: [Size], edit cells: [F16]) {
 
 // Returns each cell's value as if no probe were in it.
 fn interpolate(floor: Floor, field: Field, layout: Layout) -> List<F16> {
+  proved require geometry.cells_to_cover(floor.width, floor.depth, layout.cell_size) <= max_cells
   proved require Layout.covering(floor.width, floor.depth, layout.cell_size) == layout
   claim result.size == layout.cell_count()
   claim every at, cell in result { is_interpolated(floor, field, layout, at, cell) }

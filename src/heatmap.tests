@@ -56,7 +56,18 @@ test "two probes in one cell are refused, even if they agree" {
 }
 
 test "a grid that couldn't be addressed is refused" {
-  expect fill(plan_text.parse("floor 2000000 2000000\nprobe a 0 0 20\n"), 1) fails :too_many_cells
+  plan = plan_text.parse("floor 2147483.647 2147483.647\nprobe a 0 0 20\n")
+  expect fill(plan, 1) fails :too_many_cells(4_611_686_014_132_420_609)
+}
+
+// test/largest.py fills a grid that's exactly at the limit.
+test "one cell past the limit is refused, and cells that hang over the edge count" {
+  expect fill(plan_text.parse("floor 100000.001 0.001\nprobe a 0 0 20\n"), 1) fails :too_many_cells(
+    100_000_001
+  )
+  expect fill(plan_text.parse("floor 100.001 99.999\nprobe a 0 0 20\n"), 10) fails :too_many_cells(
+    100_010_000
+  )
 }
 
 // Generated floors are a few millimeters across, so that edges, centers and probes often coincide.

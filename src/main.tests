@@ -54,8 +54,7 @@ test "a refused plan leaves the last grid alone" with scenarios {
     write_file("bare", "floor 4 1\n")
     expect run_command("fill bare -c 1 -t 27 -o grid") == failure(1, "the plan has no probes")
     write_file("vast", "floor 2000000 2000000\nprobe a 0 0 20\n")
-    expect run_command("fill vast -c 0.001 -t 27 -o grid")
-      == failure(1, "the grid would have more cells than memory can hold")
+    expect run_command("fill vast -c 0.001 -t 27 -o grid") == too_many_cells("4000000000000000000")
     expect read_file("grid") == "the last grid"
   })
 }
@@ -232,4 +231,18 @@ test "a name may repeat on racks and blocked areas, or in another case" with sce
       stdout: alarm_heading + "1,0,1.500,0.500,25.000\n2,0,2.500,0.500,30.000\n",
     }
   })
+}
+
+test "a grid of over 100,000,000 cells is refused, and blocked ones count" with scenarios {
+  with_tool(() => {
+    write_file("grid", "the last grid")
+    write_file("store", "floor 10.001 10\nblocked store 0 0 5 10\nprobe a 7 5 20\n")
+    expect run_command("fill store --cell 0.001 --threshold=27 --out grid")
+      == too_many_cells("100010000")
+    expect read_file("grid") == "the last grid"
+  })
+}
+
+fn too_many_cells(count: Str) -> CommandResult {
+  failure(1, "the grid would have {count} cells, and the limit is 100000000; use a larger cell")
 }
