@@ -1,7 +1,7 @@
 # Notes
 
 ## Open questions about the spec
-None.
+- Should a probe at the very end of a row of racks count for the aisle? On an aisle's edge, a probe takes the side that it would on a line between cells. At a rack's corner that can be the open floor just past the aisle's end, as at 3.0 1.2 in the example hall. Such a probe is in no aisle, so its reading never reaches the rack list, and nothing says so. That follows the ticket's words. Moving the probe a millimeter along the rack's face puts it in the aisle.
 
 ## Rules that must always hold
 1. No cell is colder than the coldest probe or hotter than the hottest, once those are rounded to half precision.
@@ -13,13 +13,21 @@ None.
 7. A comparison lists just the cells that warmed, once each, and never compares grids that differ in columns, rows or cell size.
 8. No grid is made from a plan that stops in the middle of a line, or that has two probes with one name.
 9. `fill` refuses a grid of more than 100,000,000 cells, before it takes the memory.
+10. An aisle's cells lie between that aisle's own lowest and highest rounded readings, and no reading from outside it ever changes them.
+11. Aisles never change which cells are blocked, and `--racks` never changes the grid.
+12. No grid is made from a plan in which an aisle has no probe, or two aisles overlap or have one name.
+13. The rack list has exactly the racks that have an inlet cell above the rounded threshold in the saved grid, once each, and never a blocked area.
+14. A rack with no inlet cell never passes for cool: standard error names it as unchecked. `--racks` is refused for a plan with no aisles.
+15. Without `--racks`, a plan with no aisles gives the same grid and list as it did before there were aisles, byte for byte.
 
 ## Other rules
 - A probe on a line between cells is in the cell with the higher column or row, unless a rack or a wall is on that side. Then it's in the cell on the open side. At a rack's corner, open floor on the side of the higher rows is chosen first, even if that means the lower column.
-- A rack or a probe past the floor's edge is refused, and so is a probe that touches no open floor, as in the middle of a rack, and a plan with no probes. Racks may overlap.
+- A probe on an aisle's edge takes its side in the same way.
+- A rack, an aisle or a probe past the floor's edge is refused, and so is a probe that touches no open floor, as in the middle of a rack, and a plan with no probes. Racks may overlap.
+- If a plan's aisles have several faults, a repeated name is reported first, then an overlap, and then an aisle with no probe. A plan with aisles and no probes at all is refused for its first aisle.
 - An empty plan counts as cut short. A plan that's cut short is refused as that, whatever else is wrong with its lines.
 - A plan that isn't UTF-8, even in a comment, counts as a file that can't be read. That includes one that's cut in the middle of a character.
-- A name is one word. Two probes' names match only if they're the same byte for byte, so `a` and `A` differ. Racks and blocked areas may repeat names, and may share one with a probe.
+- A name is one word. Two probes' names, or two aisles', match only if they're the same byte for byte, so `a` and `A` differ. Racks and blocked areas may repeat names, and may share one with a probe.
 - Temperatures have no unit, so the readings and the threshold just have to share one. A reading beyond ±65,504, the range of a half float, is refused.
 - A reading is read as a double and then rounded to half precision, ties to even. So only about its first 16 digits count.
 - A threshold beyond ±65,504 is accepted, and isn't rounded. So -65,505 lists every cell that has a value. `--rise` is never rounded.
@@ -28,6 +36,8 @@ None.
 - A refused plan leaves the old grid file as it was.
 - `--out` can't lead to the plan itself, or to the file or pipe that the list goes to. Either is refused with exit code 1, before anything is written. Both the grid and the list may go to /dev/null.
 - `--out` can't be a named pipe, or the shell's `>(…)`.
-- The lists go a row at a time, count columns and rows from 0, and always have a heading. Centers are rounded down to a millimeter, and temperatures to the nearest three decimals.
+- The lists of cells go a row at a time. All lists count columns and rows from 0, and always have a heading. Centers are rounded down to a millimeter, and temperatures to the nearest three decimals.
+- Racks and inlet cells are equally hot if their saved values are equal, and 0 equals -0.
+- Each unchecked rack gets its own line on standard error, in the plan's order and before the list. The line gives the rack's X and Y too, since names may repeat.
 - A comparison leaves out cells that only one grid blocks, and counts them on standard error.
 - A grid file is refused if a cell holds an infinity, or a NaN other than the no-value pattern.
