@@ -21,6 +21,12 @@ pub fn Rectangle.covers(self, square: Point) -> Bool {
   @x <= square.x < @x + @width and @y <= square.y < @y + @depth
 }
 
+// Rectangles that only touch don't overlap.
+pub fn Rectangle.overlaps(self, other: Rectangle) -> Bool {
+  max(@x, other.x) < min(@x + @width, other.x + other.width)
+    and max(@y, other.y) < min(@y + @depth, other.y + other.depth)
+}
+
 pub fn Rectangle.is_within(self, width: Extent, depth: Extent) -> Bool {
   @x + @width <= width and @y + @depth <= depth
 }

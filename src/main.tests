@@ -246,3 +246,18 @@ test "a grid of over 100,000,000 cells is refused, and blocked ones count" with 
 fn too_many_cells(count: Str) -> CommandResult {
   failure(1, "the grid would have {count} cells, and the limit is 100000000; use a larger cell")
 }
+
+test "an aisle with no probe, or two that overlap, get the plan refused" with scenarios {
+  with_tool(() => {
+    write_file("grid", "the last grid")
+    write_file("empty", "floor 4 1\naisle west 0 0 2 1\nprobe a 2 0.5 20\n")
+    expect run_command("fill empty --cell 1 --threshold=27 --out grid")
+      == failure(1, "line 2: aisle west has no probes")
+
+    aisles = "aisle west 0 0 2.001 1\naisle east 2 0 2 1\n"
+    write_file("crossed", "floor 4 1\n{aisles}probe a 0.5 0.5 20\nprobe b 3.5 0.5 30\n")
+    expect run_command("fill crossed --cell 1 --threshold=27 --out grid")
+      == failure(1, "line 3: aisle east overlaps west, on line 2")
+    expect read_file("grid") == "the last grid"
+  })
+}

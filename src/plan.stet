@@ -1,4 +1,5 @@
-// A floor plan: the floor, what blocks it, and the probes with their latest readings.
+// A floor plan: the floor, what blocks it, its cold aisles, and the probes with their latest
+// readings.
 import half { F16 }
 import ./geometry { Extent, Point, Rectangle }
 import ./repeats
@@ -9,27 +10,36 @@ pub type Reading = F64 where -65_504.0 <= it <= 65_504.0
 pub data Floor { width: Extent, depth: Extent, obstacles: List<Rectangle> = [] }
   where every obstacle in obstacles { obstacle.is_within(width, depth) }
 
+// A named part of the floor.
+pub data Zone { name: Text, area: Rectangle }
+
 pub data Probe {
   name: Text,
   position: Point,
-  square: Point,  // The square millimeter of open floor that it touches, which decides its cell.
+  // The square millimeter of open floor that it touches, which decides its cell and aisle.
+  square: Point,
   reading: Reading,
 }
 
-pub type Plan { pub readonly floor: Floor, pub readonly probes: List<Probe> }
-  where probes.size > 0 and every probe in probes { floor.has(probe.square) }
+pub type Plan {
+  pub readonly floor: Floor,
+  pub readonly aisles: List<Zone>,
+  pub readonly probes: List<Probe>,
+} where probes.size > 0 and every probe in probes { floor.has(probe.square) }
   // Each probe's square is the one that its position gives.
   claim every probe in @probes { @floor.is_square_for(probe.position, probe.square) }
   // No two probes have one name.
   claim repeats.are_distinct(@probes.map(probe => probe.name))
 
-pub fn Plan.new(take floor: Floor, take probes: List<Probe>) -> Plan {
+pub fn Plan.new(take floor: Floor, take aisles: List<Zone>, take probes: List<Probe>) -> Plan {
   proved require every probe in probes { floor.is_square_for(probe.position, probe.square) }
   proved require repeats.are_distinct(probes.map(probe => probe.name))
   claim result.floor == floor and identical(result.probes, probes)
 
-  Plan { floor, probes }  // allow(slow-guard): it looks at each probe once in a run
+  Plan { floor, aisles, probes }  // allow(slow-guard): it looks at each probe once in a run
 }
+
+pub fn Probe.is_in(self, aisle: Zone) -> Bool { aisle.area.covers(@square) }
 
 pub fn Probe.rounded_reading(self) -> F16 {
   claim result.to_f32().is_finite()

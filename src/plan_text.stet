@@ -3,16 +3,18 @@
 //   floor WIDTH DEPTH               once, before the others
 //   rack NAME X Y WIDTH DEPTH
 //   blocked NAME X Y WIDTH DEPTH    a pillar, a cooler or anything else that isn't a rack
+//   aisle NAME X Y WIDTH DEPTH      a cold aisle
 //   probe NAME X Y READING
 import ./geometry { Extent, Offset, Point, Rectangle }
-import ./plan { Floor, Plan, Probe, Reading }
+import ./plan { Floor, Plan, Probe, Reading, Zone }
 import ./repeats
 
 pub table Mistake | message: Str {
-  unknown_line    | "expected floor, rack, blocked or probe"
+  unknown_line    | "expected floor, rack, blocked, aisle or probe"
   floor_not_first | "the plan has to begin with: floor WIDTH DEPTH"
   second_floor    | "the plan already has a floor"
   bad_obstacle    | "expected NAME X Y WIDTH DEPTH after rack or blocked"
+  bad_aisle       | "expected: aisle NAME X Y WIDTH DEPTH"
   bad_probe       | "expected: probe NAME X Y READING"
   bad_length      | "a length has to be from 0 to 2147483.647 meters, with at most three decimals"
   zero_size       | "a width or a depth can't be 0"
@@ -22,7 +24,16 @@ pub table Mistake | message: Str {
 }
 
 pub data RepeatedName { name: Text, first_line: Int, second_line: Int }
-pub type Refused = at_line(Int, Mistake) | repeated_name(RepeatedName) | no_probes | cut_short
+pub data AisleLine { number: Int, aisle: Zone }
+
+pub type Refused =
+  | at_line(Int, Mistake)
+  | repeated_name(RepeatedName)
+  | repeated_aisle(first: AisleLine, second: AisleLine)
+  | overlapping_aisles(first: AisleLine, second: AisleLine)
+  | empty_aisle(AisleLine)
+  | no_probes
+  | cut_short
 
 Refused is Shown {
   fn text(self) -> Text {
@@ -30,6 +41,11 @@ Refused is Shown {
       :at_line(number, mistake) => "line {number}: {mistake.message}"
       :repeated_name(RepeatedName { name, first_line, second_line }) =>
         "line {second_line}: there's already a probe named {name}, on line {first_line}"
+      :repeated_aisle(first, AisleLine { number, aisle }) =>
+        "line {number}: there's already an aisle named {aisle.name}, on line {first.number}"
+      :overlapping_aisles(first, AisleLine { number, aisle }) =>
+        "line {number}: aisle {aisle.name} overlaps {first.aisle.name}, on line {first.number}"
+      :empty_aisle(AisleLine { number, aisle }) => "line {number}: aisle {aisle.name} has no probes"
       :no_probes => "the plan has no probes"
       :cut_short =>
         "the plan seems to be cut short; if it's whole, add a line end after its last line"
@@ -40,7 +56,7 @@ Refused is Shown {
 // A probe that can't be placed until all of the racks are known.
 type ProbeLine { number: Int, name: Text, position: Point, reading: Reading }
 
-type Draft { floor: Floor? = none, probes: List<ProbeLine> = [] }
+type Draft { floor: Floor? = none, aisles: List<AisleLine> = [], probes: List<ProbeLine> = [] }
 
 pub fn parse(text: Str) -> Plan fails Refused {
   claim if succeeds { has_whole_lines(text) }
@@ -58,7 +74,7 @@ pub fn parse(text: Str) -> Plan fails Refused {
     draft.add(index + 1, words) catch mistake { fail :at_line(index + 1, mistake) }
   }
 
-  if draft.probes.is_empty() { fail :no_probes }
+  floor = draft.floor else fail :no_probes
   if repeats.first_repeat(draft.probes.map(line => line.name)) is some((first, second)) {
     fail :repeated_name(RepeatedName {
       name: draft.probes[first].name,
@@ -67,9 +83,10 @@ pub fn parse(text: Str) -> Plan fails Refused {
     })
   }
 
-  floor = draft.floor else panic("a probe is only accepted after the floor")
   probes = draft.probes.map(line => place(line, floor))
-  Plan(floor, probes)
+  check_aisles(draft.aisles, probes)
+  if probes.is_empty() { fail :no_probes }
+  Plan(floor, draft.aisles.map(line => line.aisle), probes)
 }
 
 // The text doesn't stop in the middle of a line.
@@ -84,14 +101,15 @@ fn Draft.add(edit self, number: Int, words: [Str]) fails Mistake {
 
   match words[0] {
     "floor" => fail :second_floor
-    "rack" | "blocked" => floor.obstacles.push(read_obstacle(words, floor))
+    "rack" | "blocked" => floor.obstacles.push(read_zone(words, floor, :bad_obstacle).area)
+    "aisle" => @aisles.push(AisleLine { number, aisle: read_zone(words, floor, :bad_aisle) })
     "probe" => @probes.push(read_probe(number, words, floor))
     else => fail :unknown_line
   }
 }
 
-fn read_obstacle(words: [Str], floor: Floor) -> Rectangle fails Mistake {
-  [_, _name, x, y, width, depth] = words else fail :bad_obstacle
+fn read_zone(words: [Str], floor: Floor, wrong_form: Mistake) -> Zone fails Mistake {
+  [_, name, x, y, width, depth] = words else fail wrong_form
   area = Rectangle {
     x: read_offset(x),
     y: read_offset(y),
@@ -100,7 +118,7 @@ fn read_obstacle(words: [Str], floor: Floor) -> Rectangle fails Mistake {
   }
 
   if not area.is_within(floor.width, floor.depth) { fail :off_floor }
-  area
+  Zone { name, area }
 }
 
 fn read_probe(number: Int, words: [Str], floor: Floor) -> ProbeLine fails Mistake {
@@ -122,6 +140,23 @@ fn place(line: ProbeLine, floor: Floor) -> Probe fails Refused {
 
   square = floor.open_square_at(line.position) else fail :at_line(line.number, :buried_probe)
   Probe { name: line.name, position: line.position, square, reading: line.reading }
+}
+
+fn check_aisles(lines: [AisleLine], probes: [Probe]) fails Refused {
+  if repeats.first_repeat(lines.map(line => line.aisle.name)) is some((first, second)) {
+    fail :repeated_aisle(lines[first], lines[second])
+  }
+
+  for index, line in lines {
+    if lines[..index].first_where(other => other.aisle.area.overlaps(line.aisle.area))
+        is some(first) {
+      fail :overlapping_aisles(first, line)
+    }
+  }
+
+  for line in lines {
+    if not probes.any(probe => probe.is_in(line.aisle)) { fail :empty_aisle(line) }
+  }
 }
 
 fn read_reading(word: Str) -> Reading? { Reading.of(try word.to_float()) }

@@ -171,3 +171,55 @@ test "a probe's line is refused if it's there twice, word for word" {
     second_line: 7,
   })
 }
+
+test "an aisle may lie over racks and blocked areas, and blocks nothing" {
+  plan = parse(sample + "aisle cold 1 0 5 4.5\n")
+  area = Rectangle { x: 1000, y: 0, width: 5000, depth: 4500 }
+  expect plan.aisles == [Zone { name: "cold", area }]
+  expect plan.floor == parse(sample).floor and plan.probes == parse(sample).probes
+}
+
+test "an aisle's lengths follow a rack's rules" {
+  expect mistake_in(each("aisle 0 0 6 4", "aisle cold one 0 0 6 4")) == :bad_aisle
+  expect mistake_in(each("aisle a -1 0 6 4", "aisle a 0 0 5.0005 4")) == :bad_length
+  expect mistake_in(each("aisle a 0 0 0 4", "aisle a 0 0 6 0")) == :zero_size
+  expect mistake_in(each("aisle a 0 0 6.001 4", "aisle a 0 0.501 6 4")) == :off_floor
+  expect parse("aisle a 0 0 1 1\nfloor 1 1\n") fails :at_line(1, :floor_not_first)
+}
+
+fn refusal_of(text: Str) -> Text? {
+  _ = parse(text) catch refused { return "{refused}" }
+  none
+}
+
+test "a probe on an aisle's edge takes the higher side, unless a rack or a wall is there" {
+  hall = "floor 4 3\naisle cold 1 1 3 1\nrack r 2 2 1 1\n"
+  expect refusal_of("{hall}probe p {each("1 1.5", "1.5 1", "4 1.5", "2.5 2")} 20\n") is none
+  expect refusal_of("{hall}probe p {each("0.999 1.5", "1.5 2", "2 2", "3 2")} 20\n")
+    == "line 2: aisle cold has no probes"
+}
+
+test "a plan with no probes at all is refused for its aisle" {
+  expect refusal_of("floor 4 3\naisle cold 1 1 3 1\n") == "line 2: aisle cold has no probes"
+}
+
+// Each has a probe in its first square millimeter.
+fn two_aisles(first: Str, second: Str, x: Int, y: Int, width: Int, depth: Int) -> Text {
+  "floor 9 9\naisle {first} 3 3 2 2\naisle {second} {x} {y} {width} {depth}\n"
+    + "probe a 3 3 20\nprobe b {x} {y} 20\n"
+}
+
+test "aisles may touch, but are refused if they share any floor" {
+  (x, y, width, depth) = (each(2..=5), each(2..=5), each(1, 4), each(1, 4))
+  is_shared =
+    [3, 4].any(column => x <= column < x + width) and [3, 4].any(row => y <= row < y + depth)
+
+  refusal = refusal_of(two_aisles("west", "east", x, y, width, depth))
+  expect refusal == if is_shared { "line 3: aisle east overlaps west, on line 2" } else { none }
+}
+
+test "an aisle may share its name with a rack or a probe, but not with an aisle" {
+  expect refusal_of(two_aisles("a", "A", 0, 0, 1, 1) + "rack a 8 8 1 1\n") is none
+  expect refusal_of(two_aisles("a", "a", 0, 0, 1, 1))
+    == "line 3: there's already an aisle named a, on line 2"
+}
