@@ -1,6 +1,6 @@
 // Turns a floor plan into a grid.
 import half { F16 }
-import ./geometry { Extent, Layout, Point }
+import ./geometry { Extent, Layout, Point, Rectangle }
 import ./grid { Grid, no_value }
 import ./plan { Floor, Plan, Probe }
 import ./repeats
@@ -22,6 +22,9 @@ Refused is Shown {
     }
   }
 }
+
+// An aisle's area, and the field of just its own probes.
+type AisleField { area: Rectangle, field: Field }
 
 pub fn fill(plan: Plan, cell_size: Extent) -> Grid fails Refused {
   // A plan is refused just when two probes share a cell, or it needs over 100,000,000 cells.
@@ -94,7 +97,12 @@ pub fn fill(plan: Plan, cell_size: Extent) -> Grid fails Refused {
     }
   }
 
-  var cells = interpolate(plan.floor, Field.new(plan.probes, cell_size), layout)
+  aisles = plan.aisles.map(aisle => AisleField {
+    area: aisle.area,
+    field: Field.new(plan.probes_in(aisle), cell_size),
+  })
+
+  var cells = interpolate(plan.floor, Field.new(plan.probes, cell_size), aisles, layout)
   prove every at, cell in cells {
     (cell == no_value) == (not plan.floor.is_open(layout.center_of(at)))
   }
@@ -154,7 +162,7 @@ fn set_probe_cells(probes: [Probe], probe_cells: [Size], edit cells: [F16]) {
 }
 
 // Returns each cell's value as if no probe were in it.
-fn interpolate(floor: Floor, field: Field, layout: Layout) -> List<F16> {
+fn interpolate(floor: Floor, field: Field, aisles: [AisleField], layout: Layout) -> List<F16> {
   proved require geometry.cells_to_cover(floor.width, floor.depth, layout.cell_size) <= max_cells
   proved require Layout.covering(floor.width, floor.depth, layout.cell_size) == layout
   claim result.size == layout.cell_count()
@@ -173,6 +181,7 @@ fn interpolate(floor: Floor, field: Field, layout: Layout) -> List<F16> {
     row = start / layout.columns
     mark_blocked(floor, layout, row, edit row_cells)
     field.fill_row(row, edit row_cells)
+    refill_aisles(aisles, layout, row, edit row_cells)
   })
 
   cells
@@ -203,6 +212,20 @@ fn mark_blocked(floor: Floor, layout: Layout, row: Size, edit cells: [F16]) {
       first = centers_before(obstacle.x, layout.cell_size)
       end = centers_before(obstacle.x + obstacle.width, layout.cell_size)
       cells[first..end].fill(no_value)
+    }
+  }
+}
+
+// Gives the open cells of a row whose centers are in an aisle the values of that aisle's field.
+fn refill_aisles(aisles: [AisleField], layout: Layout, row: Size, edit cells: [F16]) {
+  require row < layout.rows, cells.size == layout.columns
+
+  center_y = layout.center(0, row).y
+  for aisle in aisles {
+    if aisle.area.y <= center_y < aisle.area.y + aisle.area.depth {
+      first = centers_before(aisle.area.x, layout.cell_size)
+      end = centers_before(aisle.area.x + aisle.area.width, layout.cell_size)
+      aisle.field.fill_row(row, edit cells[first..end], first)
     }
   }
 }

@@ -70,6 +70,11 @@ test "one cell past the limit is refused, and cells that hang over the edge coun
   )
 }
 
+test "a probe's cell goes with the probe, wherever its center is" {
+  plan = "floor 4 1\naisle cold 0.4 0 2.3 1\nprobe out 0.1 0.5 40\nprobe in 1.5 0.5 20\n"
+  expect picture(plan, 1000) == "40 20 20 25"
+}
+
 // Generated floors are a few millimeters across, so that edges, centers and probes often coincide.
 type Small = Int where 0 <= it <= 70
 type SmallExtent = Int where 1 <= it <= 70
@@ -79,29 +84,38 @@ type Sketch {
   width: SmallExtent,
   depth: SmallExtent,
   racks: List<(Small, Small, Small, Small)>,
+  aisles: List<(Small, Small, Small, Small)>,
   probes: List<(Small, Small, Reading)>,
 }
 
-type ModelRack { x: Int, y: Int, width: Int, depth: Int }
+type ModelArea { x: Int, y: Int, width: Int, depth: Int }
 type ModelProbe { x: Int, y: Int, reading: Reading }
 
 // The model takes each cell by itself, in F64, straight from the rules. It reaches the program only
 // as a plan's text, so the two share no code.
-type Model { width: Int, depth: Int, racks: List<ModelRack>, probes: List<ModelProbe> }
+type Model {
+  width: Int,
+  depth: Int,
+  racks: List<ModelArea>,
+  aisles: List<ModelArea> = [],
+  probes: List<ModelProbe>,
+}
 
-// Folds the racks and probes onto the floor.
-fn Sketch.model(self) -> Model {
-  racks = @racks.first_items(4).map(((x, y, width, depth)) => ModelRack {
+fn Sketch.fold(self, areas: [(Small, Small, Small, Small)]) -> List<ModelArea> {
+  areas.first_items(4).map(((x, y, width, depth)) => ModelArea {
     x: x % @width,
     y: y % @depth,
     width: 1 + width % (@width - x % @width),
     depth: 1 + depth % (@depth - y % @depth),
   })
+}
 
+// Folds the racks, aisles and probes onto the floor.
+fn Sketch.model(self) -> Model {
   probes = @probes.first_items(8)
     .map(((x, y, reading)) => ModelProbe { x: x % (@width + 1), y: y % (@depth + 1), reading })
 
-  Model { width: @width, depth: @depth, racks, probes }
+  Model { width: @width, depth: @depth, racks: @fold(@racks), aisles: @fold(@aisles), probes }
 }
 
 fn meters(millimeters: Int) -> Text { "{millimeters / 1000}.{(millimeters % 1000).zero_pad(3)}" }
@@ -118,41 +132,66 @@ fn Model.text(self) -> Text {
     text.add("probe p{index} {meters(probe.x)} {meters(probe.y)} {degrees(probe.reading)}\n")
   }
 
-  for rack in @racks {
-    corner = "{meters(rack.x)} {meters(rack.y)}"
-    text.add("rack r {corner} {meters(rack.width)} {meters(rack.depth)}\n")
-  }
-
+  for index, aisle in @aisles { text.add("aisle a{index} {aisle.text()}\n") }
+  for rack in @racks { text.add("rack r {rack.text()}\n") }
   text
 }
 
-fn Model.is_open(self, x: F64, y: F64) -> Bool {
-  0.0 <= x < F64(@width)
-    and 0.0 <= y < F64(@depth)
-    and not @racks.any(
-      rack => F64(rack.x) <= x < F64(rack.x + rack.width)
-        and F64(rack.y) <= y < F64(rack.y + rack.depth)
-    )
+fn ModelArea.text(self) -> Text {
+  "{meters(@x)} {meters(@y)} {meters(@width)} {meters(@depth)}"
 }
 
-// Nudges a probe onto open floor, and returns its column and row, or none if it's buried.
-fn Model.cell_of(self, probe: ModelProbe, size: Int) -> (Int, Int)? {
+fn ModelArea.has(self, x: F64, y: F64) -> Bool {
+  F64(@x) <= x < F64(@x + @width) and F64(@y) <= y < F64(@y + @depth)
+}
+
+fn ModelArea.meets(self, other: ModelArea) -> Bool {
+  for y in @y..@y + @depth {
+    for x in @x..@x + @width {
+      if other.has(F64(x) + 0.5, F64(y) + 0.5) { return true }
+    }
+  }
+
+  false
+}
+
+fn Model.is_open(self, x: F64, y: F64) -> Bool {
+  0.0 <= x < F64(@width) and 0.0 <= y < F64(@depth) and not @racks.any(rack => rack.has(x, y))
+}
+
+// Nudges a probe onto open floor, and returns where that leaves it, or none if it's buried.
+fn Model.nudge(self, probe: ModelProbe) -> (F64, F64)? {
   for y in [F64(probe.y) + 0.25, F64(probe.y) - 0.25] {
     for x in [F64(probe.x) + 0.25, F64(probe.x) - 0.25] {
-      if @is_open(x, y) { return (cells_before(x, size), cells_before(y, size)) }
+      if @is_open(x, y) { return (x, y) }
     }
   }
 
   none
 }
 
+fn Model.cell_of(self, probe: ModelProbe, size: Int) -> (Int, Int)? {
+  (x, y) = try @nudge(probe)
+  (cells_before(x, size), cells_before(y, size))
+}
+
+fn Model.probes_in(self, aisle: ModelArea) -> List<ModelProbe> {
+  @probes.filter(probe => @nudge(probe) is some((x, y)) and aisle.has(x, y))
+}
+
+// Returns the probes that count for a cell with this center.
+fn Model.probes_for(self, x: F64, y: F64) -> List<ModelProbe> {
+  aisle = @aisles.first_where(aisle => aisle.has(x, y)) else return @probes
+  @probes_in(aisle)
+}
+
 fn cells_before(length: F64, size: Int) -> Int {
   (length / F64(size)).floor().to_int() else panic("the floor is small")
 }
 
-fn Model.mean_at(self, x: F64, y: F64) -> F64 {
+fn mean_at(probes: [ModelProbe], x: F64, y: F64) -> F64 {
   var weights = 0.0, total = 0.0
-  for probe in @probes {
+  for probe in probes {
     weight = (x - F64(probe.x)).hypot(y - F64(probe.y)).pow(-2.0)
     weights += weight
     total += weight * probe.reading
@@ -167,6 +206,21 @@ fn check_against(take model: Model, size: CellSize) {
     expect plan_text.parse(model.text()) fails :at_line(buried + 2, :buried_probe)
     model.probes = model.probes.filter(probe => model.cell_of(probe, size) is not none)
   }
+
+  // So are aisles that overlap, and then those that have no probe.
+  var apart = List<ModelArea>()
+  for aisle in model.aisles {
+    if not apart.any(other => other.meets(aisle)) { apart.push(aisle) }
+  }
+
+  if apart != model.aisles {
+    expect plan_text.parse(model.text()) fails :overlapping_aisles(_, _)
+  }
+
+  model.aisles = apart
+  with_probes = apart.filter(aisle => not model.probes_in(aisle).is_empty())
+  if with_probes != apart { expect plan_text.parse(model.text()) fails :empty_aisle(_) }
+  model.aisles = with_probes
 
   if model.probes.is_empty() {
     expect plan_text.parse(model.text()) fails :no_probes
@@ -185,21 +239,26 @@ fn check_against(take model: Model, size: CellSize) {
   rows = (model.depth + size - 1) / size
   expect filled.layout == Layout { columns, rows, cell_size: size }
 
-  // The F32 sums may be off by a few millionths of the largest reading, before they're rounded.
-  slack = 1e-5 * (model.probes.map(probe => probe.reading.abs()).max() else panic("it has a probe"))
-  rounded = model.probes.map(probe => F16.from_f64(probe.reading).to_f32())
   for at, cell in filled.cells {
     (x, y) = ((F64(at % columns) + 0.5) * F64(size), (F64(at / columns) + 0.5) * F64(size))
     if homes.find((at % columns, at / columns)) is some(index) {
       expect cell == F16.from_f64(model.probes[index].reading)
     } else if model.is_open(x, y) {
-      (mean, value) = (model.mean_at(x, y), cell.to_f32())
-      expect F16.from_f64(mean - slack).to_f32() <= value <= F16.from_f64(mean + slack).to_f32()
-      expect rounded.any(low => low <= value) and rounded.any(high => value <= high)
+      check_mean(cell.to_f32(), model.probes_for(x, y), x, y)
     } else {
       expect cell.bits() == 0x7e00
     }
   }
+}
+
+fn check_mean(value: F32, probes: [ModelProbe], x: F64, y: F64) {
+  // The F32 sums may be off by a few millionths of the largest reading, before they're rounded.
+  slack = 1e-5 * (probes.map(probe => probe.reading.abs()).max() else panic("it has a probe"))
+  mean = mean_at(probes, x, y)
+  expect F16.from_f64(mean - slack).to_f32() <= value <= F16.from_f64(mean + slack).to_f32()
+
+  rounded = probes.map(probe => F16.from_f64(probe.reading).to_f32())
+  expect rounded.any(low => low <= value) and rounded.any(high => value <= high)
 }
 
 test "matches a plain model" (sketch: Sketch, size: CellSize) {
@@ -212,7 +271,7 @@ test "matches the model for each way that racks can surround a probe" {
   (x, y) = (each(5..=7), each(5..=7))
   racks = [0, 1, 2, 3]
     .filter(corner => ((covered >> corner) & 1) == 1)
-    .map(corner => ModelRack { x: x - corner % 2 * 2, y: y - corner / 2 * 2, width: 2, depth: 2 })
+    .map(corner => ModelArea { x: x - corner % 2 * 2, y: y - corner / 2 * 2, width: 2, depth: 2 })
 
   probes: List<ModelProbe> = [
     ModelProbe { x, y, reading: 31.0 },
@@ -220,4 +279,30 @@ test "matches the model for each way that racks can surround a probe" {
   ]
 
   check_against(Model { width: 12, depth: 12, racks, probes }, each(1, 2, 3))
+}
+
+test "matches the model for each way that two aisles can meet near a probe" {
+  (x, y, size) = (each(4..=7), each(5..=6), each(1..=4))
+  aisles: List<ModelArea> = [
+    ModelArea { x: 0, y: 0, width: x, depth: y },
+    ModelArea { x, y: 0, width: 12 - x, depth: y },
+  ]
+
+  probes: List<ModelProbe> = [
+    ModelProbe { x: 6, y: 5, reading: 31.0 },
+    ModelProbe { x: 0, y: 0, reading: 18.0 },
+    ModelProbe { x: 12, y: 0, reading: 22.0 },
+    ModelProbe { x: 0, y: 12, reading: 40.0 },
+  ]
+
+  racks = [ModelArea { x: 5, y: 5, width: 2, depth: 2 }].first_items(each(0, 1))
+  check_against(Model { width: 12, depth: 12, racks, aisles, probes }, size)
+}
+
+test "no reading from outside an aisle changes its cells" (inside: [Reading; 2], outside: Reading) {
+  probes = "probe a 33.2 1 {inside[0]}\nprobe b 60 1.7 {inside[1]}\n"
+  alone = fill(plan_text.parse("floor 70 3\n{probes}"), 1000)
+  others = "aisle cold 30 1 37 1\nprobe above 40 2 {outside}\nprobe past 67 1.5 {outside}\n"
+  fenced = fill(plan_text.parse("floor 70 3\n{probes}{others}"), 1000)
+  expect fenced.cells[100..137] == alone.cells[100..137]
 }

@@ -261,3 +261,29 @@ test "an aisle with no probe, or two that overlap, get the plan refused" with sc
     expect read_file("grid") == "the last grid"
   })
 }
+
+test "an aisle's cells come from its own probes, and other cells from all of them" with scenarios {
+  with_tool(() => {
+    aisles = "aisle south 0 0 3 1\naisle north 0 2 3 1\nrack R 0 1 3 1\n"
+    write_file("rows", "floor 3 3\n{aisles}probe s1 0.5 1 28.5\nprobe n1 2.5 2 20\n")
+    expect run_command("fill rows --cell 1 --threshold=27 --out grid") == CommandResult {
+      stdout: alarm_heading
+        + "0,0,0.500,0.500,28.500\n1,0,1.500,0.500,28.500\n2,0,2.500,0.500,28.500\n",
+    }
+
+    probes = "probe a 0.5 0.5 20\nprobe b 2.5 0.5 30\nprobe out 5.5 0.5 40\n"
+    write_file("touching", "floor 6 1\n{probes}aisle west 0 0 1.5 1\naisle east 1.5 0 2.5 1\n")
+    expect run_command("fill touching --cell 1 --threshold=0 --out grid") == CommandResult {
+      stdout: """
+        column,row,x,y,temperature
+        0,0,0.500,0.500,20.000
+        1,0,1.500,0.500,30.000
+        2,0,2.500,0.500,30.000
+        3,0,3.500,0.500,30.000
+        4,0,4.500,0.500,37.156
+        5,0,5.500,0.500,40.000
+
+        """,
+    }
+  })
+}

@@ -39,6 +39,10 @@ pub fn Plan.new(take floor: Floor, take aisles: List<Zone>, take probes: List<Pr
   Plan { floor, aisles, probes }  // allow(slow-guard): it looks at each probe once in a run
 }
 
+pub fn Plan.probes_in(self, aisle: Zone) -> List<Probe> {
+  @probes.filter(probe => probe.is_in(aisle))
+}
+
 pub fn Probe.is_in(self, aisle: Zone) -> Bool { aisle.area.covers(@square) }
 
 pub fn Probe.rounded_reading(self) -> F16 {

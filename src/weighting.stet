@@ -1,5 +1,5 @@
-// Inverse distance weighting. A cell's value is the mean of all the readings, each weighted by one
-// over the square of the distance from the cell's center to its probe.
+// Inverse distance weighting. A cell's value is the mean of a field's readings, each weighted by
+// one over the square of the distance from the cell's center to its probe.
 import half { F16 }
 import ./geometry { Extent }
 import ./grid { no_value }
@@ -49,25 +49,32 @@ pub fn Field.new(probes: [Probe], cell_size: Extent) -> Field {
   Field { sources, lowest, highest }
 }
 
-// Gives a temperature to each cell of a row that isn't marked `no_value`. A probe at the very
-// center of a cell has an infinite weight there, so the caller has to set each probe's own cell.
-pub simd fn Field.fill_row(self, row: Size, edit cells: [F16]) {
+// Gives a temperature to each cell that isn't marked `no_value`, in a row from `first_column` on.
+// A probe at the very center of a cell has an infinite weight there, so the caller has to set each
+// probe's own cell.
+pub simd fn Field.fill_row(self, row: Size, edit cells: [F16], first_column: Size = 0) {
   claim every at, cell in cells { @is_filled((old cells)[at], cell) }
 
-  for first in 0..cells.size by lanes {
-    @fill_run(first, row, edit cells[first..min(first + lanes, cells.size)])
+  var start = 0
+  while start < cells.size {
+    column = first_column + start
+    end = min(start + lanes - column % lanes, cells.size)
+    @fill_run(column, row, edit cells[start..end])
+    start = end
   }
 }
 
+// A column always gets the same lane, so its rounding doesn't depend on where an aisle begins.
 inline fn Field.fill_run(self, first_column: Size, row: Size, edit run: [F16]) {
-  require run.size <= lanes
+  require first_column % lanes + run.size <= lanes
 
   claim every at, cell in run { @is_filled((old run)[at], cell) }
 
   if run.all(cell => cell == no_value) { return }
-  means = weighted_means(@sources, first_column, row)
-  for lane, edit cell in run {
-    if cell != no_value { cell = @round_into_range(means[lane]) }
+  first_lane = first_column % lanes
+  means = weighted_means(@sources, first_column - first_lane, row)
+  for at, edit cell in run {
+    if cell != no_value { cell = @round_into_range(means[first_lane + at]) }
   }
 }
 

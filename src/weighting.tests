@@ -40,3 +40,12 @@ test "marked cells are left alone, in whole runs and in parts of one" {
   Field.new([probe_at(0, 0, 25.0)], 100).fill_row(0, edit cells)
   expect cells == is_marked.map(marked => if marked { no_value } else { F16.from_f32(25.0) })
 }
+
+test "a cell's value doesn't depend on where the filling begins" {
+  // Such large readings of both signs nearly cancel, which shows up any change in the rounding.
+  probes = [probe_at(4133, 17, 65_000.0), probe_at(4133, 83, -65_000.1), probe_at(90, 3, 1.0)]
+  (first, end) = (each(0..=40), each(40, 64, 65, 100))
+  var cells = List.filled(end - first, F16.from_bits(0))
+  Field.new(probes, 100).fill_row(0, edit cells, first)
+  expect cells.map(cell => cell.to_f32()) == row_of(probes, 100, 0, 100)[first..end]
+}
