@@ -1,3 +1,4 @@
+import ./halls { Model, ModelArea, ModelProbe }
 import ./plan { Reading }
 import ./plan_text
 
@@ -88,19 +89,6 @@ type Sketch {
   probes: List<(Small, Small, Reading)>,
 }
 
-type ModelArea { x: Int, y: Int, width: Int, depth: Int }
-type ModelProbe { x: Int, y: Int, reading: Reading }
-
-// The model takes each cell by itself, in F64, straight from the rules. It reaches the program only
-// as a plan's text, so the two share no code.
-type Model {
-  width: Int,
-  depth: Int,
-  racks: List<ModelArea>,
-  aisles: List<ModelArea> = [],
-  probes: List<ModelProbe>,
-}
-
 fn Sketch.fold(self, areas: [(Small, Small, Small, Small)]) -> List<ModelArea> {
   areas.first_items(4).map(((x, y, width, depth)) => ModelArea {
     x: x % @width,
@@ -116,77 +104,6 @@ fn Sketch.model(self) -> Model {
     .map(((x, y, reading)) => ModelProbe { x: x % (@width + 1), y: y % (@depth + 1), reading })
 
   Model { width: @width, depth: @depth, racks: @fold(@racks), aisles: @fold(@aisles), probes }
-}
-
-fn meters(millimeters: Int) -> Text { "{millimeters / 1000}.{(millimeters % 1000).zero_pad(3)}" }
-
-// Plain formatting would drop the sign of -0.
-fn degrees(reading: F64) -> Text {
-  if reading.bits() == (-0.0).bits() { "-0" } else { "{reading}" }
-}
-
-// The probes begin on line 2, before the racks that they have to avoid.
-fn Model.text(self) -> Text {
-  var text = "floor {meters(@width)} {meters(@depth)}\n"
-  for index, probe in @probes {
-    text.add("probe p{index} {meters(probe.x)} {meters(probe.y)} {degrees(probe.reading)}\n")
-  }
-
-  for index, aisle in @aisles { text.add("aisle a{index} {aisle.text()}\n") }
-  for rack in @racks { text.add("rack r {rack.text()}\n") }
-  text
-}
-
-fn ModelArea.text(self) -> Text {
-  "{meters(@x)} {meters(@y)} {meters(@width)} {meters(@depth)}"
-}
-
-fn ModelArea.has(self, x: F64, y: F64) -> Bool {
-  F64(@x) <= x < F64(@x + @width) and F64(@y) <= y < F64(@y + @depth)
-}
-
-fn ModelArea.meets(self, other: ModelArea) -> Bool {
-  for y in @y..@y + @depth {
-    for x in @x..@x + @width {
-      if other.has(F64(x) + 0.5, F64(y) + 0.5) { return true }
-    }
-  }
-
-  false
-}
-
-fn Model.is_open(self, x: F64, y: F64) -> Bool {
-  0.0 <= x < F64(@width) and 0.0 <= y < F64(@depth) and not @racks.any(rack => rack.has(x, y))
-}
-
-// Nudges a probe onto open floor, and returns where that leaves it, or none if it's buried.
-fn Model.nudge(self, probe: ModelProbe) -> (F64, F64)? {
-  for y in [F64(probe.y) + 0.25, F64(probe.y) - 0.25] {
-    for x in [F64(probe.x) + 0.25, F64(probe.x) - 0.25] {
-      if @is_open(x, y) { return (x, y) }
-    }
-  }
-
-  none
-}
-
-fn Model.cell_of(self, probe: ModelProbe, size: Int) -> (Int, Int)? {
-  (x, y) = try @nudge(probe)
-  (cells_before(x, size), cells_before(y, size))
-}
-
-fn Model.probes_in(self, aisle: ModelArea) -> List<ModelProbe> {
-  @probes.filter(probe => @nudge(probe) is some((x, y)) and aisle.has(x, y))
-}
-
-// Returns the probes that count for a cell with this center.
-fn Model.probes_for(self, x: F64, y: F64) -> List<ModelProbe> {
-  aisle = @aisles.first_where(aisle => aisle.has(x, y)) else return @probes
-  @probes_in(aisle)
-}
-
-fn cells_before(length: F64, size: Int) -> Int {
-  (length / F64(size)).floor().to_int() else panic("the floor is small")
 }
 
 fn mean_at(probes: [ModelProbe], x: F64, y: F64) -> F64 {
