@@ -27,14 +27,17 @@ pub fn cells_above(grid: Grid, threshold: F64) -> List<Size> {
   limit = round_threshold(threshold)
   var found = List<Size>()
   for at, cell in grid.cells {
-    if cell != no_value and F64(cell.to_f32()) > limit { found.push(at) }
+    if is_above(cell, limit) { found.push(at) }
   }
 
   found
 }
 
+// The limit is a threshold that `round_threshold` has rounded.
+pub fn is_above(cell: F16, limit: F64) -> Bool { cell != no_value and F64(cell.to_f32()) > limit }
+
 // A threshold beyond any reading is left alone, or -65,505 would round up and hide -65,504.
-fn round_threshold(threshold: F64) -> F64 {
+pub fn round_threshold(threshold: F64) -> F64 {
   reading = Reading.of(threshold) else return threshold
   F64(F16.from_f64(reading).to_f32())
 }

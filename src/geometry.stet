@@ -21,6 +21,11 @@ pub fn Rectangle.covers(self, square: Point) -> Bool {
   @x <= square.x < @x + @width and @y <= square.y < @y + @depth
 }
 
+// The position is inside the rectangle or on its edge, corners included.
+pub fn Rectangle.reaches(self, position: Point) -> Bool {
+  @x <= position.x <= @x + @width and @y <= position.y <= @y + @depth
+}
+
 // Rectangles that only touch don't overlap.
 pub fn Rectangle.overlaps(self, other: Rectangle) -> Bool {
   max(@x, other.x) < min(@x + @width, other.x + other.width)
@@ -99,4 +104,38 @@ pub fn Layout.center_of(self, cell: Size) -> Point {
   claim 2 * result.y <= (2 * (cell / @columns) + 1) * @cell_size < 2 * (result.y + 1)
 
   @center(cell % @columns, cell / @columns)
+}
+
+// Counts the cells of a row whose centers come before x. It serves for a column and y too.
+pub fn centers_before(x: Size, cell_size: Extent) -> Size {
+  claim every column: Size {
+    (column < result) == (column * cell_size + cell_size / 2 < x)
+  }
+
+  (x + (cell_size - 1) / 2) / cell_size
+}
+
+// Returns the cells that share a side with one whose center is in the area, apart from those whose
+// own centers are in it.
+pub fn Layout.cells_around(self, area: Rectangle) -> List<Size> {
+  require area.x + area.width <= @columns * @cell_size, area.y + area.depth <= @rows * @cell_size
+
+  first_column = centers_before(area.x, @cell_size)
+  end_column = centers_before(area.x + area.width, @cell_size)
+  first_row = centers_before(area.y, @cell_size)
+  end_row = centers_before(area.y + area.depth, @cell_size)
+  if first_column == end_column or first_row == end_row { return [] }
+
+  var cells = List<Size>()
+  for column in first_column..end_column {
+    if first_row > 0 { cells.push((first_row - 1) * @columns + column) }
+    if end_row < @rows { cells.push(end_row * @columns + column) }
+  }
+
+  for row in first_row..end_row {
+    if first_column > 0 { cells.push(row * @columns + first_column - 1) }
+    if end_column < @columns { cells.push(row * @columns + end_column) }
+  }
+
+  cells
 }

@@ -22,3 +22,18 @@ test "lengths are exact, or refused" {
   expect read_length("2147483.647") == max_length
   expect read_length(each("0.0005", "-1", "2147483.648", "1e99", "1m", "")) is none
 }
+
+fn cells_around(x: Offset, y: Offset, width: Extent, depth: Extent) -> List<Size> {
+  Layout.covering(400, 300, 100).cells_around(Rectangle { x, y, width, depth }).sorted()
+}
+
+test "the cells around an area leave out its corners, and don't wrap past a wall" {
+  expect cells_around(100, 100, 200, 100) == [1, 2, 4, 7, 9, 10]
+  expect cells_around(0, 100, 400, 100) == [0, 1, 2, 3, 8, 9, 10, 11]
+  expect cells_around(300, 0, 100, 300) == [2, 6, 10]
+}
+
+test "an area that has no cell's center has no cells around it" {
+  expect cells_around(51, 0, 99, 300) == [] and cells_around(0, 51, 400, 99) == []
+  expect cells_around(150, 150, 1, 1) == [1, 4, 6, 9]
+}

@@ -10,6 +10,7 @@ pub data Model {
   width: Int,
   depth: Int,
   racks: List<ModelArea>,
+  blocked: List<ModelArea> = [],
   aisles: List<ModelArea> = [],
   probes: List<ModelProbe>,
 }
@@ -29,6 +30,7 @@ pub fn Model.text(self) -> Text {
   }
 
   for index, aisle in @aisles { text.add("aisle a{index} {aisle.text()}\n") }
+  for area in @blocked { text.add("blocked r {area.text()}\n") }
   for rack in @racks { text.add("rack r {rack.text()}\n") }
   text
 }
@@ -52,7 +54,9 @@ pub fn ModelArea.meets(self, other: ModelArea) -> Bool {
 }
 
 pub fn Model.is_open(self, x: F64, y: F64) -> Bool {
-  0.0 <= x < F64(@width) and 0.0 <= y < F64(@depth) and not @racks.any(rack => rack.has(x, y))
+  0.0 <= x < F64(@width)
+    and 0.0 <= y < F64(@depth)
+    and not (@racks + @blocked).any(area => area.has(x, y))
 }
 
 // Nudges a probe onto open floor, and returns where that leaves it, or none if it's buried.

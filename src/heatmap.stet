@@ -1,6 +1,6 @@
 // Turns a floor plan into a grid.
 import half { F16 }
-import ./geometry { Extent, Layout, Point, Rectangle }
+import ./geometry { Extent, Layout, Point, Rectangle, centers_before }
 import ./grid { Grid, no_value }
 import ./plan { Floor, Plan, Probe }
 import ./repeats
@@ -228,13 +228,4 @@ fn refill_aisles(aisles: [AisleField], layout: Layout, row: Size, edit cells: [F
       aisle.field.fill_row(row, edit cells[first..end], first)
     }
   }
-}
-
-// Counts the cells of a row whose centers come before x.
-fn centers_before(x: Size, cell_size: Extent) -> Size {
-  claim every column: Size {
-    (column < result) == (column * cell_size + cell_size / 2 < x)
-  }
-
-  (x + (cell_size - 1) / 2) / cell_size
 }

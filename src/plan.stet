@@ -23,6 +23,7 @@ pub data Probe {
 
 pub type Plan {
   pub readonly floor: Floor,
+  pub readonly racks: List<Zone>,  // The floor's obstacles that aren't just blocked areas.
   pub readonly aisles: List<Zone>,
   pub readonly probes: List<Probe>,
 } where probes.size > 0 and every probe in probes { floor.has(probe.square) }
@@ -31,12 +32,22 @@ pub type Plan {
   // No two probes have one name.
   claim repeats.are_distinct(@probes.map(probe => probe.name))
 
-pub fn Plan.new(take floor: Floor, take aisles: List<Zone>, take probes: List<Probe>) -> Plan {
+pub fn Plan.new(
+  take floor: Floor,
+  take racks: List<Zone>,
+  take aisles: List<Zone>,
+  take probes: List<Probe>,
+) -> Plan {
   proved require every probe in probes { floor.is_square_for(probe.position, probe.square) }
   proved require repeats.are_distinct(probes.map(probe => probe.name))
   claim result.floor == floor and identical(result.probes, probes)
 
-  Plan { floor, aisles, probes }  // allow(slow-guard): it looks at each probe once in a run
+  Plan { floor, racks, aisles, probes }  // allow(slow-guard): it looks at each probe once in a run
+}
+
+// Returns the number of the aisle that has a square millimeter.
+pub fn Plan.aisle_at(self, square: Point) -> Size? {
+  @aisles.find_where(aisle => aisle.area.covers(square))
 }
 
 pub fn Plan.probes_in(self, aisle: Zone) -> List<Probe> {

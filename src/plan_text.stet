@@ -56,7 +56,12 @@ Refused is Shown {
 // A probe that can't be placed until all of the racks are known.
 type ProbeLine { number: Int, name: Text, position: Point, reading: Reading }
 
-type Draft { floor: Floor? = none, aisles: List<AisleLine> = [], probes: List<ProbeLine> = [] }
+type Draft {
+  floor: Floor? = none,
+  racks: List<Zone> = [],
+  aisles: List<AisleLine> = [],
+  probes: List<ProbeLine> = [],
+}
 
 pub fn parse(text: Str) -> Plan fails Refused {
   claim if succeeds { has_whole_lines(text) }
@@ -86,7 +91,7 @@ pub fn parse(text: Str) -> Plan fails Refused {
   probes = draft.probes.map(line => place(line, floor))
   check_aisles(draft.aisles, probes)
   if probes.is_empty() { fail :no_probes }
-  Plan(floor, draft.aisles.map(line => line.aisle), probes)
+  Plan(floor, draft.racks, draft.aisles.map(line => line.aisle), probes)
 }
 
 // The text doesn't stop in the middle of a line.
@@ -101,7 +106,12 @@ fn Draft.add(edit self, number: Int, words: [Str]) fails Mistake {
 
   match words[0] {
     "floor" => fail :second_floor
-    "rack" | "blocked" => floor.obstacles.push(read_zone(words, floor, :bad_obstacle).area)
+    "rack" => {
+      rack = read_zone(words, floor, :bad_obstacle)
+      floor.obstacles.push(rack.area)
+      @racks.push(rack)
+    }
+    "blocked" => floor.obstacles.push(read_zone(words, floor, :bad_obstacle).area)
     "aisle" => @aisles.push(AisleLine { number, aisle: read_zone(words, floor, :bad_aisle) })
     "probe" => @probes.push(read_probe(number, words, floor))
     else => fail :unknown_line

@@ -19,6 +19,8 @@ test "a plan with every kind of line" {
     ],
   }
 
+  expect plan.racks == [Zone { name: "A01", area: plan.floor.obstacles[0] }]
+
   position = Point { x: 1500, y: 1200 }
   square = Point { x: 1500, y: 1199 }
   expect plan.probes == [Probe { name: "inlet", position, square, reading: 22.4 }]
