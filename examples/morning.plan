@@ -10,6 +10,7 @@ rack B2 1.2 2.4 0.6 1.2
 rack B3 1.8 2.4 0.6 1.2
 rack B4 2.4 2.4 0.6 1.2
 blocked pillar 0 0 0.6 0.6
+aisle cold1 0.6 1.2 2.4 1.2
 
 probe A1-inlet 0.9 1.2 21.5
 probe A4-inlet 2.7 1.2 28.4

@@ -6,7 +6,9 @@ import ./alarms
 import ./geometry { Meters, max_length }
 import ./grid { Grid }
 import ./heatmap
+import ./plan { Plan }
 import ./plan_text
+import ./racks
 import ./report
 import ./warming
 
@@ -19,6 +21,7 @@ data FillOptions {
   cell: CellSize,  // the side of a cell
   threshold: F64,  // list the cells above this temperature
   out: cli.File,   // where to write the grid
+  racks: Bool,     // list the racks whose inlets are too hot, in place of the cells
 }
 
 data CompareOptions {
@@ -76,10 +79,29 @@ fn fill(plan_path: Path, options: FillOptions) {
 
   text = io.read_text(plan_path)
   plan = plan_text.parse(text) catch e { fail Refused { message: "{e}" } }
+  if options.racks and plan.aisles.is_empty() {
+    fail Refused { message: "--racks needs a plan that marks at least one aisle" }
+  }
+
   filled = heatmap.fill(plan, options.cell.units) catch e { fail Refused { message: "{e}" } }
   io.save(out, filled.encode())
-  listed = alarms.cells_above(filled, options.threshold)
-  io.with_stdout(write => report.write_alarms(filled, listed, write))
+  if options.racks {
+    list_racks(plan, filled, options.threshold)
+  } else {
+    listed = alarms.cells_above(filled, options.threshold)
+    io.with_stdout(write => report.write_alarms(filled, listed, write))
+  }
+}
+
+fn list_racks(plan: Plan, filled: Grid, threshold: F64) {
+  survey = racks.survey(plan, filled, threshold)
+
+  // These come first, since the run ends early if the list's reader stops, as `head` does.
+  for rack in survey.unchecked {
+    Log.line("heatmap: {system.unquoted_line(report.unchecked_warning(plan.racks[rack]))}")
+  }
+
+  io.with_stdout(write => report.write_racks(plan, filled, survey.hot, write))
 }
 
 // A file or a pipe can't take both the grid and the list. A device such as /dev/null keeps neither.

@@ -287,3 +287,138 @@ test "an aisle's cells come from its own probes, and other cells from all of the
     }
   })
 }
+
+const rack_heading = "rack,aisle,column,row,x,y,temperature\n"
+
+// Lists a plan's racks, and checks that the grid is the one that's saved without --racks.
+fn run_racks(plan: Str, options: Str) -> CommandResult {
+  write_file("hall", plan)
+  listed = run_command("fill hall {options} --out with --racks")
+  expect run_command("fill hall {options} --out without").exit_code == 0
+  expect read_file_bytes("with") == read_file_bytes("without")
+  listed
+}
+
+fn unchecked(rack: Str) -> Text {
+  "heatmap: rack {rack} is unchecked: it faces no aisle, or the cells are too coarse\n"
+}
+
+test "--racks lists the hot racks of the example hall, hottest first" with scenarios {
+  hall = """
+    # One cold aisle, between two rows of four racks.
+    floor 3.6 3.6
+
+    rack A1 0.6 0 0.6 1.2
+    rack A2 1.2 0 0.6 1.2
+    rack A3 1.8 0 0.6 1.2
+    rack A4 2.4 0 0.6 1.2
+    rack B1 0.6 2.4 0.6 1.2
+    rack B2 1.2 2.4 0.6 1.2
+    rack B3 1.8 2.4 0.6 1.2
+    rack B4 2.4 2.4 0.6 1.2
+    blocked pillar 0 0 0.6 0.6
+
+    probe A1-inlet 0.9 1.2 21.5
+    probe A4-inlet 2.7 1.2 28.4
+    probe B1-inlet 0.9 2.4 20.8
+    probe B4-inlet 2.7 2.4 24.1
+    probe exhaust 3.3 0.3 38
+    aisle cold1 0.6 1.2 2.4 1.2
+
+    """
+
+  with_tool(() => {
+    expect run_racks(hall, "--cell 0.3 --threshold=24") == CommandResult {
+      stdout: """
+        rack,aisle,column,row,x,y,temperature
+        A4,cold1,9,4,2.850,1.350,28.406
+        A3,cold1,7,4,2.250,1.350,26.813
+        B3,cold1,7,7,2.250,2.250,24.203
+        B4,cold1,8,7,2.550,2.250,24.188
+
+        """,
+    }
+
+    expect run_racks(hall, "--cell 0.3 --threshold=28.4") == CommandResult { stdout: rack_heading }
+  })
+}
+
+test "--racks quotes names, skips blocked areas and names an unchecked rack" with scenarios {
+  hall = """
+    floor 4 3
+    aisle cold 0 0 3 1.4
+    rack A,1 0 1.4 1 1.6
+    rack 19"B 1 1.4 1 1.6
+    blocked cooler 2 1.4 1 1.6
+    rack spare 3 2 1 1
+    probe p 0.5 1.4 30
+    probe q 2.5 0.5 20
+
+    """
+
+  with_tool(() => {
+    expect run_racks(hall, "--cell 1 --threshold=20") == CommandResult {
+      stdout: rack_heading
+        + "\"A,1\",cold,0,1,0.500,1.500,30.000\n"
+        + "\"19\"\"B\",cold,1,0,1.500,0.500,23.563\n",
+      stderr: unchecked("spare at 3.000 2.000"),
+    }
+  })
+}
+
+test "equally hot racks keep the plan's order, even if they share a name" with scenarios {
+  hall = """
+    floor 4 5
+    aisle one 0 0 4 1
+    aisle two 0 2 4 1
+    aisle three 0 4 4 1
+    rack Z 2 1 2 1
+    rack A 0 1 1 1
+    rack A 1 1 1 1
+    rack K 0 3 4 1
+    probe p 0.5 0.5 81
+    probe q 0.5 2.5 80.6
+    probe r 0.5 4.5 70
+
+    """
+
+  with_tool(() => {
+    expect run_racks(hall, "--cell 1 --threshold=80.6") == CommandResult {
+      stdout: """
+        rack,aisle,column,row,x,y,temperature
+        Z,one,2,0,2.500,0.500,81.000
+        A,one,0,0,0.500,0.500,81.000
+        A,one,1,0,1.500,0.500,81.000
+
+        """,
+    }
+  })
+}
+
+test "an aisle's name is quoted too, and each unchecked rack gets a line" with scenarios {
+  with_tool(() => {
+    row = "rack R 1 0 1 1\nrack \"x 2 0 1 1\nrack \"x 3 0 1 1\n"
+    hall = "floor 4 1\naisle \"a\",b 0 0 1 1\n{row}probe p 0 0 -65504\n"
+    expect run_racks(hall, "--cell 1 --threshold=-65505") == CommandResult {
+      stdout: rack_heading + "R,\"\"\"a\"\",b\",0,0,0.500,0.500,-65504.000\n",
+      stderr: unchecked("\"x at 2.000 0.000") + unchecked("\"x at 3.000 0.000"),
+    }
+  })
+}
+
+test "a hall with an aisle and no racks has only the heading" with scenarios {
+  with_tool(() => {
+    expect run_racks("floor 1 1\naisle a 0 0 1 1\nprobe p 0 0 30\n", "--cell 1 --threshold=27")
+      == CommandResult { stdout: rack_heading }
+  })
+}
+
+test "--racks is refused for a plan with no aisles" with scenarios {
+  with_tool(() => {
+    write_file("grid", "the last grid")
+    write_file("plain", "floor 2 1\nrack R 1 0 1 1\nprobe a 1 0.5 30\n")
+    expect run_command("fill plain --cell 1 --threshold=27 --out grid --racks")
+      == failure(1, "--racks needs a plan that marks at least one aisle")
+    expect read_file("grid") == "the last grid"
+  })
+}

@@ -1,9 +1,11 @@
-// Writes lists of cells as CSV. Each line begins with the cell's column and row, and its center in
+// Writes lists of cells and racks as CSV. Each line has a cell's column and row, and its center in
 // meters.
 import half { F16 }
 import parallel
 import ./geometry { Layout, Meters }
 import ./grid { Grid }
+import ./plan { Plan, Zone }
+import ./racks { HotRack }
 import ./warming
 
 // Three decimals tell any two half floats apart, from 2 degrees up.
@@ -18,6 +20,22 @@ pub fn write_alarms<E>(grid: Grid, listed: [Size], write: fn([u8]) fails E) {
     add_place(edit text, grid.layout, at)
     text.add(",{degrees(grid.cells[at])}\n")
   })
+}
+
+pub fn write_racks<E>(plan: Plan, grid: Grid, listed: [HotRack], write: fn([u8]) fails E) {
+  write("rack,aisle,column,row,x,y,temperature\n")
+  for HotRack { rack, inlet } in listed {
+    var text = "{csv_name(plan.racks[rack])},{csv_name(plan.aisles[inlet.aisle])},"
+    add_place(edit text, grid.layout, inlet.cell)
+    text.add(",{degrees(grid.cells[inlet.cell])}\n")
+    write(text)
+  }
+}
+
+// It gives the rack's corner too, since racks may share a name.
+pub fn unchecked_warning(rack: Zone) -> Text {
+  corner = "{Meters.units(rack.area.x)} {Meters.units(rack.area.y)}"
+  "rack {rack.name} at {corner} is unchecked: it faces no aisle, or the cells are too coarse"
 }
 
 pub fn write_warming<E>(before: Grid, after: Grid, listed: [Size], write: fn([u8]) fails E) {
@@ -48,6 +66,12 @@ fn add_place(edit text: Text, layout: Layout, at: Size) {
   center = layout.center_of(at)
   text.add("{at % layout.columns},{at / layout.columns},")
   text.add("{Meters.units(center.x)},{Meters.units(center.y)}")
+}
+
+// A name is one word, so it has no line end.
+fn csv_name(zone: Zone) -> Text {
+  if not (zone.name.has(',') or zone.name.has('"')) { return zone.name }
+  "\"" + zone.name.replace("\"", "\"\"") + "\""
 }
 
 fn degrees(cell: F16) -> Text { cell.to_f32().to_fixed(decimals) }
