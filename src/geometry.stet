@@ -28,6 +28,13 @@ pub fn Rectangle.reaches(self, position: Point) -> Bool {
 
 // Rectangles that only touch don't overlap.
 pub fn Rectangle.overlaps(self, other: Rectangle) -> Bool {
+  claim result == any square: Point { @covers(square) and other.covers(square) }
+
+  spec corner = Point { x: max(@x, other.x), y: max(@y, other.y) }
+  prove (@covers(corner) and other.covers(corner))
+    == (corner.x < min(@x + @width, other.x + other.width)
+      and corner.y < min(@y + @depth, other.y + other.depth))
+
   max(@x, other.x) < min(@x + @width, other.x + other.width)
     and max(@y, other.y) < min(@y + @depth, other.y + other.depth)
 }

@@ -1,8 +1,10 @@
 // Turns a floor plan into a grid.
+part proofs/heatmap
+
 import half { F16 }
 import ./geometry { Extent, Layout, Point, Rectangle, centers_before }
 import ./grid { Grid, no_value }
-import ./plan { Floor, Plan, Probe }
+import ./plan { Floor, Plan, Probe, Zone }
 import ./repeats
 import ./weighting { Field }
 
@@ -63,6 +65,21 @@ pub fn fill(plan: Plan, cell_size: Extent) -> Grid fails Refused {
     every cell in result.cells { cell == no_value or is_between_readings(cell, plan.probes) }
   }
 
+  // A cell with no probe is weighted from its aisle's probes, or from all of them if it's in none.
+  claim if succeeds {
+    every at, cell in result.cells {
+      has_probe(plan, result.layout, at)
+        or is_interpolated(
+          plan.floor,
+          Field.new(plan.probes, cell_size),
+          aisle_fields(plan, cell_size),
+          result.layout,
+          at,
+          cell,
+        )
+    }
+  }
+
   // Every cell is one that a grid file can hold, so `grid.reads_back` applies.
   claim if succeeds {
     every cell in result.cells { grid.is_valid(cell) }
@@ -97,14 +114,14 @@ pub fn fill(plan: Plan, cell_size: Extent) -> Grid fails Refused {
     }
   }
 
-  aisles = plan.aisles.map(aisle => AisleField {
-    area: aisle.area,
-    field: Field.new(plan.probes_in(aisle), cell_size),
-  })
-
-  var cells = interpolate(plan.floor, Field.new(plan.probes, cell_size), aisles, layout)
+  field = Field.new(plan.probes, cell_size)
+  var cells = interpolate(plan.floor, field, aisle_fields(plan, cell_size), layout)
   prove every at, cell in cells {
     (cell == no_value) == (not plan.floor.is_open(layout.center_of(at)))
+  }
+
+  prove every at, cell in cells { cell == no_value or is_between_readings(cell, plan.probes) } by {
+    if cell != no_value { interpolates_between_readings(plan, layout, at, cell) }
   }
 
   // This comes last, since a cell with a probe isn't blocked even if its center is under a rack.
@@ -118,6 +135,21 @@ pub fn fill(plan: Plan, cell_size: Extent) -> Grid fails Refused {
   }
 
   Grid { layout, cells }
+}
+
+pub spec fn has_probe(plan: Plan, layout: Layout, at: Size) -> Bool {
+  any probe in plan.probes { layout.cell_at(probe.square) == at }
+}
+
+// A cell with a probe is in that probe's aisle. Any other that has a value goes by its center.
+pub spec fn is_in_aisle(plan: Plan, layout: Layout, at: Size, aisle: Zone) -> Bool {
+  if has_probe(plan, layout, at) {
+    any probe in plan.probes {
+      layout.cell_at(probe.square) == at and aisle.area.covers(probe.square)
+    }
+  } else {
+    plan.floor.is_open(layout.center_of(at)) and aisle.area.covers(layout.center_of(at))
+  }
 }
 
 spec fn has_shared_cell(probes: [Probe], cell_size: Extent) -> Bool {
@@ -161,18 +193,32 @@ fn set_probe_cells(probes: [Probe], probe_cells: [Size], edit cells: [F16]) {
   for index, probe in probes { cells[probe_cells[index]] = probe.rounded_reading() }
 }
 
+fn aisle_fields(plan: Plan, cell_size: Extent) -> List<AisleField> {
+  claim result.size == plan.aisles.size and are_apart(result)
+  claim every index, aisle in plan.aisles {
+    result[index].area == aisle.area
+      and identical(result[index].field, Field.new(plan.probes_in(aisle), cell_size))
+  }
+
+  plan.aisles.map(aisle => AisleField {
+    area: aisle.area,
+    field: Field.new(plan.probes_in(aisle), cell_size),
+  })
+}
+
 // Returns each cell's value as if no probe were in it.
 fn interpolate(floor: Floor, field: Field, aisles: [AisleField], layout: Layout) -> List<F16> {
   proved require geometry.cells_to_cover(floor.width, floor.depth, layout.cell_size) <= max_cells
   proved require Layout.covering(floor.width, floor.depth, layout.cell_size) == layout
+  proved require are_apart(aisles)
   claim result.size == layout.cell_count()
-  claim every at, cell in result { is_interpolated(floor, field, layout, at, cell) }
+  claim every at, cell in result { is_interpolated(floor, field, aisles, layout, at, cell) }
 
   var cells = List.filled(layout.cell_count(), field.lowest)
   cells.parallel_chunks(layout.columns, (start, edit row_cells) => {
     invariant every at, cell in cells {
       if at < start {
-        is_interpolated(floor, field, layout, at, cell)
+        is_interpolated(floor, field, aisles, layout, at, cell)
       } else {
         cell == field.lowest
       }
@@ -182,18 +228,42 @@ fn interpolate(floor: Floor, field: Field, aisles: [AisleField], layout: Layout)
     mark_blocked(floor, layout, row, edit row_cells)
     field.fill_row(row, edit row_cells)
     refill_aisles(aisles, layout, row, edit row_cells)
+    prove start == row * layout.columns
+    prove every column, cell in row_cells {
+      is_interpolated(floor, field, aisles, layout, start + column, cell)
+    } by {
+      prove (start + column) % layout.columns == column and (start + column) / layout.columns == row
+      prove layout.center_of(start + column) == layout.center(column, row)
+    }
   })
 
   cells
 }
 
-spec fn is_interpolated(floor: Floor, field: Field, layout: Layout, at: Size, cell: F16) -> Bool {
-  at < layout.cell_count()
-    and if floor.is_open(layout.center_of(at)) {
-      cell != no_value and field.spans(cell)
-    } else {
-      cell == no_value
-    }
+spec fn is_interpolated(
+  floor: Floor,
+  field: Field,
+  aisles: [AisleField],
+  layout: Layout,
+  at: Size,
+  cell: F16,
+) -> Bool {
+  if at >= layout.cell_count() { return false }
+  center = layout.center_of(at)
+  if not floor.is_open(center) { return cell == no_value }
+
+  (column, row) = (at % layout.columns, at / layout.columns)
+  cell != no_value
+    and (every aisle in aisles {
+      if aisle.area.covers(center) { aisle.field.gives(column, row, cell) }
+    })
+    and ((any aisle in aisles { aisle.area.covers(center) }) or field.gives(column, row, cell))
+}
+
+spec fn are_apart(aisles: [AisleField]) -> Bool {
+  every second in 0..aisles.size {
+    every first in 0..second { not aisles[first].area.overlaps(aisles[second].area) }
+  }
 }
 
 // Marks the cells of a row whose centers aren't on open floor.
@@ -219,13 +289,38 @@ fn mark_blocked(floor: Floor, layout: Layout, row: Size, edit cells: [F16]) {
 // Gives the open cells of a row whose centers are in an aisle the values of that aisle's field.
 fn refill_aisles(aisles: [AisleField], layout: Layout, row: Size, edit cells: [F16]) {
   require row < layout.rows, cells.size == layout.columns
+  proved require are_apart(aisles)
+
+  claim every column, cell in cells {
+    is_refilled(aisles, layout, column, row, (old cells)[column], cell)
+  }
 
   center_y = layout.center(0, row).y
-  for aisle in aisles {
+  for index, aisle in aisles {
+    invariant every column, cell in cells {
+      is_refilled(aisles[..index], layout, column, row, (old cells)[column], cell)
+    }
+
     if aisle.area.y <= center_y < aisle.area.y + aisle.area.depth {
       first = centers_before(aisle.area.x, layout.cell_size)
       end = centers_before(aisle.area.x + aisle.area.width, layout.cell_size)
       aisle.field.fill_row(row, edit cells[first..end], first)
     }
   }
+}
+
+spec fn is_refilled(
+  aisles: [AisleField],
+  layout: Layout,
+  column: Size,
+  row: Size,
+  before: F16,
+  after: F16,
+) -> Bool {
+  (every aisle in aisles {
+    if aisle.area.covers(layout.center(column, row)) {
+      aisle.field.is_filled(column, row, before, after)
+    }
+  })
+    and ((any aisle in aisles { aisle.area.covers(layout.center(column, row)) }) or after == before)
 }

@@ -31,6 +31,20 @@ pub type Plan {
   claim every probe in @probes { @floor.is_square_for(probe.position, probe.square) }
   // No two probes have one name.
   claim repeats.are_distinct(@probes.map(probe => probe.name))
+  // No two aisles overlap or have one name, and each has a probe.
+  claim are_sound_aisles(@aisles, @probes)
+
+pub spec fn are_sound_aisles(aisles: [Zone], probes: [Probe]) -> Bool {
+  (every second in 0..aisles.size {
+    every first in 0..second {
+      aisles[first].name != aisles[second].name
+        and not aisles[first].area.overlaps(aisles[second].area)
+    }
+  })
+    and every aisle in aisles {
+      any probe in probes { aisle.area.covers(probe.square) }
+    }
+}
 
 pub fn Plan.new(
   take floor: Floor,
@@ -40,7 +54,9 @@ pub fn Plan.new(
 ) -> Plan {
   proved require every probe in probes { floor.is_square_for(probe.position, probe.square) }
   proved require repeats.are_distinct(probes.map(probe => probe.name))
+  proved require are_sound_aisles(aisles, probes)
   claim result.floor == floor and identical(result.probes, probes)
+  claim result.racks == racks and result.aisles == aisles
 
   Plan { floor, racks, aisles, probes }  // allow(slow-guard): it looks at each probe once in a run
 }
@@ -51,6 +67,20 @@ pub fn Plan.aisle_at(self, square: Point) -> Size? {
 }
 
 pub fn Plan.probes_in(self, aisle: Zone) -> List<Probe> {
+  // They're just the probes whose squares the aisle has.
+  claim identical(result, @probes.filter(probe => aisle.area.covers(probe.square)))
+  claim every probe in result {
+    aisle.area.covers(probe.square) and any other in @probes { identical(probe, other) }
+  }
+
+  claim every probe in @probes {
+    if aisle.area.covers(probe.square) {
+      any other in result { identical(probe, other) }
+    }
+  }
+
+  claim never panics
+
   @probes.filter(probe => probe.is_in(aisle))
 }
 

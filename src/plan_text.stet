@@ -153,6 +153,8 @@ fn place(line: ProbeLine, floor: Floor) -> Probe fails Refused {
 }
 
 fn check_aisles(lines: [AisleLine], probes: [Probe]) fails Refused {
+  claim succeeds == plan.are_sound_aisles(lines.map(line => line.aisle), probes)
+
   if repeats.first_repeat(lines.map(line => line.aisle.name)) is some((first, second)) {
     fail :repeated_aisle(lines[first], lines[second])
   }

@@ -21,8 +21,17 @@ pub spec fn Field.spans(self, cell: F16) -> Bool {
   @lowest.to_f32() <= cell.to_f32() <= @highest.to_f32()
 }
 
-pub spec fn Field.is_filled(self, before: F16, after: F16) -> Bool {
-  if before == no_value { after == no_value } else { after != no_value and @spans(after) }
+// The cell has the field's value for its place, which depends on nothing else.
+pub spec fn Field.gives(self, column: Int, row: Size, cell: F16) -> Bool {
+  cell != no_value and @spans(cell) and cell == @value_at(column, row)
+}
+
+pub spec fn Field.value_at(self, column: Int, row: Size) -> F16 {
+  @round_into_range(weighted_means(@sources, column - column % lanes, row)[column % lanes])
+}
+
+pub spec fn Field.is_filled(self, column: Int, row: Size, before: F16, after: F16) -> Bool {
+  if before == no_value { after == no_value } else { @gives(column, row, after) }
 }
 
 pub fn Field.new(probes: [Probe], cell_size: Extent) -> Field {
@@ -53,10 +62,19 @@ pub fn Field.new(probes: [Probe], cell_size: Extent) -> Field {
 // A probe at the very center of a cell has an infinite weight there, so the caller has to set each
 // probe's own cell.
 pub simd fn Field.fill_row(self, row: Size, edit cells: [F16], first_column: Size = 0) {
-  claim every at, cell in cells { @is_filled((old cells)[at], cell) }
+  claim every at, cell in cells { @is_filled(first_column + at, row, (old cells)[at], cell) }
 
   var start = 0
   while start < cells.size {
+    invariant 0 <= start <= cells.size
+    invariant every at, cell in cells {
+      if at < start {
+        @is_filled(first_column + at, row, (old cells)[at], cell)
+      } else {
+        cell == (old cells)[at]
+      }
+    }
+
     column = first_column + start
     end = min(start + lanes - column % lanes, cells.size)
     @fill_run(column, row, edit cells[start..end])
@@ -68,7 +86,7 @@ pub simd fn Field.fill_row(self, row: Size, edit cells: [F16], first_column: Siz
 inline fn Field.fill_run(self, first_column: Size, row: Size, edit run: [F16]) {
   require first_column % lanes + run.size <= lanes
 
-  claim every at, cell in run { @is_filled((old run)[at], cell) }
+  claim every at, cell in run { @is_filled(first_column + at, row, (old run)[at], cell) }
 
   if run.all(cell => cell == no_value) { return }
   first_lane = first_column % lanes

@@ -1,0 +1,108 @@
+// What follows for aisles from the claims on `fill`.
+part of heatmap
+
+// No cell of an aisle is colder than all of that aisle's probes, or hotter than all of them.
+pub proof fn keeps_aisle_in_range(plan: Plan, aisle: Zone, cell_size: Extent, at: Size) {
+  require plan.aisles.has(aisle)
+
+  claim if fill(plan, cell_size) returns filled
+      and at < filled.cells.size
+      and is_in_aisle(plan, filled.layout, at, aisle) {
+    is_between_readings(filled.cells[at], plan.probes_in(aisle))
+  }
+
+  comes_from_aisle(plan, aisle, cell_size, at)
+}
+
+// An aisle's cells are the same whatever the probes outside it read, and wherever they stand.
+pub proof fn ignores_outside_readings(a: Plan, b: Plan, aisle: Zone, cell_size: Extent, at: Size) {
+  require a.floor == b.floor, a.aisles.has(aisle), b.aisles.has(aisle)
+  require identical(a.probes_in(aisle), b.probes_in(aisle))
+
+  claim if fill(a, cell_size) returns first
+      and fill(b, cell_size) returns second
+      and at < first.cells.size
+      and is_in_aisle(a, first.layout, at, aisle)
+      and is_in_aisle(b, second.layout, at, aisle) {
+    first.cells[at] == second.cells[at]
+  }
+
+  comes_from_aisle(a, aisle, cell_size, at)
+  comes_from_aisle(b, aisle, cell_size, at)
+}
+
+proof fn comes_from_aisle(plan: Plan, aisle: Zone, cell_size: Extent, at: Size) {
+  require plan.aisles.has(aisle)
+
+  claim if fill(plan, cell_size) returns filled
+      and at < filled.cells.size
+      and is_in_aisle(plan, filled.layout, at, aisle) {
+    comes_from(plan.probes_in(aisle), filled.layout, at, filled.cells[at])
+  }
+
+  if fill(plan, cell_size) returns filled
+      and at < filled.cells.size
+      and is_in_aisle(plan, filled.layout, at, aisle) {
+    probes = plan.probes_in(aisle)
+    prove probes.size > 0
+    prove every probe in probes { is_on_grid(filled.layout, probe.square) }
+    prove every probe in probes {
+      filled.cells[filled.layout.cell_at(probe.square)] == probe.rounded_reading()
+    }
+
+    prove has_probe(plan, filled.layout, at)
+      == any probe in probes { filled.layout.cell_at(probe.square) == at }
+    prove every probe in probes {
+      if filled.layout.cell_at(probe.square) == at { filled.cells[at] == probe.rounded_reading() }
+    }
+
+    prove if has_probe(plan, filled.layout, at) {
+      comes_from(probes, filled.layout, at, filled.cells[at])
+    }
+
+    if not has_probe(plan, filled.layout, at) and plan.aisles.find(aisle) is some(index) {
+      prove aisle_fields(plan, cell_size)[index].field
+        .gives(at % filled.layout.columns, at / filled.layout.columns, filled.cells[at])
+    }
+  }
+}
+
+// These probes alone decide the cell's value.
+spec fn comes_from(probes: [Probe], layout: Layout, at: Size, cell: F16) -> Bool {
+  probes.size > 0
+    and (every probe in probes { is_on_grid(layout, probe.square) })
+    and if any probe in probes { layout.cell_at(probe.square) == at } {
+      every probe in probes {
+        if layout.cell_at(probe.square) == at { cell == probe.rounded_reading() }
+      }
+    } else {
+      Field.new(probes, layout.cell_size).gives(at % layout.columns, at / layout.columns, cell)
+    }
+}
+
+spec fn is_on_grid(layout: Layout, square: Point) -> Bool {
+  0 <= square.x < layout.columns * layout.cell_size
+    and 0 <= square.y < layout.rows * layout.cell_size
+}
+
+proof fn interpolates_between_readings(plan: Plan, layout: Layout, at: Size, cell: F16) {
+  require cell != no_value
+  require is_interpolated(
+    plan.floor,
+    Field.new(plan.probes, layout.cell_size),
+    aisle_fields(plan, layout.cell_size),
+    layout,
+    at,
+    cell,
+  )
+
+  claim is_between_readings(cell, plan.probes)
+
+  center = layout.center_of(at)
+  if plan.aisles.find_where(aisle => aisle.area.covers(center)) is some(index) {
+    prove aisle_fields(plan, layout.cell_size)[index].field.spans(cell)
+    prove is_between_readings(cell, plan.probes_in(plan.aisles[index]))
+  } else {
+    prove Field.new(plan.probes, layout.cell_size).spans(cell)
+  }
+}
