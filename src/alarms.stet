@@ -11,15 +11,7 @@ import ./plan { Plan, Reading }
 pub fn cells_above(grid: Grid, threshold: F64) -> List<Size> {
   // A cell is listed exactly when it has a value, and that's above the rounded threshold.
   claim every at in result { at < grid.cells.size }
-  claim every at, cell in grid.cells {
-    result.has(at)
-      == (cell != no_value
-        and if -65_504.0 <= threshold <= 65_504.0 {
-          cell.to_f32() > F16.from_f64(threshold).to_f32()
-        } else {
-          F64(cell.to_f32()) > threshold
-        })
-  }
+  claim every at, cell in grid.cells { result.has(at) == is_too_hot(cell, threshold) }
 
   // No cell is listed twice, or out of order.
   claim is_increasing(result)
@@ -33,11 +25,22 @@ pub fn cells_above(grid: Grid, threshold: F64) -> List<Size> {
   found
 }
 
+pub spec fn is_too_hot(cell: F16, threshold: F64) -> Bool {
+  cell != no_value
+    and if -65_504.0 <= threshold <= 65_504.0 {
+      cell.to_f32() > F16.from_f64(threshold).to_f32()
+    } else {
+      F64(cell.to_f32()) > threshold
+    }
+}
+
 // The limit is a threshold that `round_threshold` has rounded.
 pub fn is_above(cell: F16, limit: F64) -> Bool { cell != no_value and F64(cell.to_f32()) > limit }
 
 // A threshold beyond any reading is left alone, or -65,505 would round up and hide -65,504.
 pub fn round_threshold(threshold: F64) -> F64 {
+  claim every cell: F16 { is_above(cell, result) == is_too_hot(cell, threshold) }
+
   reading = Reading.of(threshold) else return threshold
   F64(F16.from_f64(reading).to_f32())
 }

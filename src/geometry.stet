@@ -127,22 +127,64 @@ pub fn centers_before(x: Size, cell_size: Extent) -> Size {
 pub fn Layout.cells_around(self, area: Rectangle) -> List<Size> {
   require area.x + area.width <= @columns * @cell_size, area.y + area.depth <= @rows * @cell_size
 
+  claim every cell in result { cell < @cell_count() }
+  claim every cell in 0..@cell_count() {
+    result.has(cell) == (@is_beside(cell, area) and not area.covers(@center_of(cell)))
+  }
+
   first_column = centers_before(area.x, @cell_size)
   end_column = centers_before(area.x + area.width, @cell_size)
   first_row = centers_before(area.y, @cell_size)
   end_row = centers_before(area.y + area.depth, @cell_size)
+  prove end_column <= @columns and end_row <= @rows
+  prove every column in 0..@columns {
+    every row in 0..@rows {
+      area.covers(@center(column, row))
+        == (first_column <= column < end_column and first_row <= row < end_row)
+    }
+  }
+
   if first_column == end_column or first_row == end_row { return [] }
 
   var cells = List<Size>()
   for column in first_column..end_column {
+    invariant every cell in cells { cell < @cell_count() }
+    invariant every cell in 0..@cell_count() {
+      cells.has(cell)
+        == (first_column <= cell % @columns < column
+          and (cell / @columns == first_row - 1 or cell / @columns == end_row))
+    }
+
     if first_row > 0 { cells.push((first_row - 1) * @columns + column) }
     if end_row < @rows { cells.push(end_row * @columns + column) }
   }
 
+  spec above_and_below = cells
   for row in first_row..end_row {
+    invariant every cell in cells { cell < @cell_count() }
+    invariant every cell in 0..@cell_count() {
+      cells.has(cell)
+        == (above_and_below.has(cell)
+          or (first_row <= cell / @columns < row
+            and (cell % @columns == first_column - 1 or cell % @columns == end_column)))
+    }
+
     if first_column > 0 { cells.push(row * @columns + first_column - 1) }
     if end_column < @columns { cells.push(row * @columns + end_column) }
   }
 
   cells
+}
+
+// The cell shares a side with one whose center is in the area.
+pub spec fn Layout.is_beside(self, cell: Size, area: Rectangle) -> Bool {
+  (column, row) = (cell % @columns, cell / @columns)
+  @has_center_in(column - 1, row, area)
+    or @has_center_in(column + 1, row, area)
+    or @has_center_in(column, row - 1, area)
+    or @has_center_in(column, row + 1, area)
+}
+
+spec fn Layout.has_center_in(self, column: Int, row: Int, area: Rectangle) -> Bool {
+  0 <= column < @columns and 0 <= row < @rows and area.covers(@center(column, row))
 }

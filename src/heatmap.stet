@@ -94,6 +94,9 @@ pub fn fill(plan: Plan, cell_size: Extent) -> Grid fails Refused {
     }
   }
 
+  // The rack list relies on this.
+  claim if succeeds { fits(plan, result) }
+
   cell_count = geometry.cells_to_cover(plan.floor.width, plan.floor.depth, cell_size)
   if cell_count > max_cells { fail :too_many_cells(cell_count) }
 
@@ -135,6 +138,20 @@ pub fn fill(plan: Plan, cell_size: Extent) -> Grid fails Refused {
   }
 
   Grid { layout, cells }
+}
+
+// The grid covers the plan's floor, gives each probe its own cell, and has a temperature just there
+// and on open floor.
+pub spec fn fits(plan: Plan, filled: Grid) -> Bool {
+  layout = filled.layout
+  plan.floor.width <= layout.columns * layout.cell_size
+    and plan.floor.depth <= layout.rows * layout.cell_size
+    and repeats.are_distinct(plan.probes.map(probe => layout.cell_at(probe.square)))
+    and every at, cell in filled.cells {
+      grid.is_valid(cell)
+        and (cell != no_value)
+          == (plan.floor.is_open(layout.center_of(at)) or has_probe(plan, layout, at))
+    }
 }
 
 pub spec fn has_probe(plan: Plan, layout: Layout, at: Size) -> Bool {

@@ -71,6 +71,22 @@ fn fill(plan_path: Path, options: FillOptions) {
       and any io.save(_, bytes, _) returned _ { bytes == shown.encode() }
   }
 
+  // So are the racks, and they're those of the plan that was read.
+  claim before report.write_racks(named, shown, hot, _) {
+    hot == racks.survey(named, shown, options.threshold).hot
+      and (any io.save(_, bytes, _) returned _ { bytes == shown.encode() })
+      and any io.read_text(path, _) returned contents {
+        path == plan_path and identical(named, plan_text.parse(contents))
+      }
+  }
+
+  // With --racks, nothing is saved from a plan that has no aisles.
+  claim before io.save(_, _, _) {
+    any io.read_text(path, _) returned contents {
+      path == plan_path and not (options.racks and plan_text.parse(contents).aisles.is_empty())
+    }
+  }
+
   out = options.out.path()
   if io.is_same_file(plan_path, out) { fail Refused { message: "the grid would replace the plan" } }
   if collides_with_list(out) {
@@ -94,6 +110,8 @@ fn fill(plan_path: Path, options: FillOptions) {
 }
 
 fn list_racks(plan: Plan, filled: Grid, threshold: F64) {
+  proved require heatmap.fits(plan, filled)
+
   survey = racks.survey(plan, filled, threshold)
 
   // These come first, since the run ends early if the list's reader stops, as `head` does.

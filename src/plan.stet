@@ -31,6 +31,8 @@ pub type Plan {
   claim every probe in @probes { @floor.is_square_for(probe.position, probe.square) }
   // No two probes have one name.
   claim repeats.are_distinct(@probes.map(probe => probe.name))
+  // Each rack blocks the floor.
+  claim every rack in @racks { @floor.obstacles.has(rack.area) }
   // No two aisles overlap or have one name, and each has a probe.
   claim are_sound_aisles(@aisles, @probes)
 
@@ -54,6 +56,7 @@ pub fn Plan.new(
 ) -> Plan {
   proved require every probe in probes { floor.is_square_for(probe.position, probe.square) }
   proved require repeats.are_distinct(probes.map(probe => probe.name))
+  proved require every rack in racks { floor.obstacles.has(rack.area) }
   proved require are_sound_aisles(aisles, probes)
   claim result.floor == floor and identical(result.probes, probes)
   claim result.racks == racks and result.aisles == aisles
@@ -63,6 +66,9 @@ pub fn Plan.new(
 
 // Returns the number of the aisle that has a square millimeter.
 pub fn Plan.aisle_at(self, square: Point) -> Size? {
+  claim if result is some(index) { index < @aisles.size }
+  claim every index, aisle in @aisles { (result == index) == aisle.area.covers(square) }
+
   @aisles.find_where(aisle => aisle.area.covers(square))
 }
 

@@ -62,6 +62,7 @@ type Draft {
   aisles: List<AisleLine> = [],
   probes: List<ProbeLine> = [],
 }
+  claim every rack in @racks { @floor is some(floor) and floor.obstacles.has(rack.area) }
 
 pub fn parse(text: Str) -> Plan fails Refused {
   claim if succeeds { has_whole_lines(text) }

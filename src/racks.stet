@@ -1,8 +1,12 @@
 // Finds the racks that run hot, by the aisle cells at their inlets.
+part proofs/racks
+
+import half { F16 }
 import ./alarms
-import ./geometry { Rectangle }
+import ./geometry { Extent, Layout, Point, Rectangle }
 import ./grid { Grid, no_value }
-import ./plan { Plan }
+import ./heatmap
+import ./plan { Plan, Probe, Reading }
 
 // Racks and aisles go by their positions in the plan, since racks may share a name.
 pub data Inlet { cell: Size, aisle: Size }
@@ -13,15 +17,58 @@ pub data Survey {
   unchecked: List<Size>,  // The racks that have no inlet cell.
 }
 
-// The grid has to be the plan's own.
 pub fn survey(plan: Plan, grid: Grid, threshold: F64) -> Survey {
-  var probe_in_cell = Map<Size, Size>()
-  for index, probe in plan.probes { probe_in_cell[grid.layout.cell_at(probe.square)] = index }
+  proved require heatmap.fits(plan, grid)
 
+  // Each listed rack comes with its hottest inlet cell, and that's above the threshold.
+  claim every listed in result.hot { is_hot(plan, grid, threshold, listed) }
+
+  // Every rack that has an inlet cell above the threshold is listed.
+  claim every index, rack in plan.racks {
+    every inlet: Inlet {
+      if is_inlet(plan, grid.layout, rack.area, inlet)
+          and alarms.is_too_hot(grid.cells[inlet.cell], threshold) {
+        any listed in result.hot { listed.rack == index }
+      }
+    }
+  }
+
+  // Each is listed once. The hottest comes first, and equals keep the plan's order.
+  claim every second in 0..result.hot.size {
+    every first in 0..second {
+      is_listed_before(result.hot[first], result.hot[second], grid)
+    }
+  }
+
+  // A rack is unchecked exactly when it has no inlet cell.
+  claim every index in result.unchecked { index < plan.racks.size }
+  claim every index, rack in plan.racks {
+    result.unchecked.has(index)
+      == every inlet: Inlet { not is_inlet(plan, grid.layout, rack.area, inlet) }
+  }
+
+  probe_in_cell = probes_by_cell(plan, grid.layout)
   limit = alarms.round_threshold(threshold)
   var hot = List<HotRack>(), unchecked = List<Size>()
   for index, rack in plan.racks {
-    match hottest(inlets(plan, grid, probe_in_cell, rack.area), grid) {
+    invariant every listed in hot {
+      listed.rack < index and is_hot(plan, grid, threshold, listed)
+    }
+
+    invariant every earlier in 0..index {
+      every inlet: Inlet {
+        if is_inlet(plan, grid.layout, plan.racks[earlier].area, inlet)
+            and alarms.is_too_hot(grid.cells[inlet.cell], threshold) {
+          any listed in hot { listed.rack == earlier }
+        }
+      }
+    }
+
+    invariant every second in 0..hot.size {
+      every first in 0..second { hot[first].rack < hot[second].rack }
+    }
+
+    match hottest_inlet(plan, grid, probe_in_cell, rack.area) {
       some(inlet) => if alarms.is_above(grid.cells[inlet.cell], limit) {
         hot.push(HotRack { rack: index, inlet })
       }
@@ -29,24 +76,145 @@ pub fn survey(plan: Plan, grid: Grid, threshold: F64) -> Survey {
     }
   }
 
-  // The sort is stable, so equals keep the plan's order.
-  hot.sort_with((a, b) => a.inlet.temperature(grid) > b.inlet.temperature(grid))
+  sort_hottest_first(edit hot, grid)
   Survey { hot, unchecked }
+}
+
+// It's a cell of that aisle, and either it's open and beside the rack, or its probe is on the rack.
+pub spec fn is_inlet(plan: Plan, layout: Layout, rack: Rectangle, inlet: Inlet) -> Bool {
+  inlet.cell < layout.cell_count()
+    and inlet.aisle < plan.aisles.size
+    and heatmap.is_in_aisle(plan, layout, inlet.cell, plan.aisles[inlet.aisle])
+    and ((plan.floor.is_open(layout.center_of(inlet.cell)) and layout.is_beside(inlet.cell, rack))
+      or any probe in plan.probes {
+        layout.cell_at(probe.square) == inlet.cell and is_on_edge(probe.position, rack)
+      })
+}
+
+spec fn is_on_edge(position: Point, rack: Rectangle) -> Bool {
+  (across, down) = (position.x - rack.x, position.y - rack.y)
+  ((across == 0 or across == rack.width) and 0 <= down <= rack.depth)
+    or ((down == 0 or down == rack.depth) and 0 <= across <= rack.width)
+}
+
+spec fn is_hot(plan: Plan, grid: Grid, threshold: F64, listed: HotRack) -> Bool {
+  listed.rack < plan.racks.size
+    and is_hottest_inlet(plan, grid, plan.racks[listed.rack].area, listed.inlet)
+    and alarms.is_too_hot(grid.cells[listed.inlet.cell], threshold)
+}
+
+spec fn is_hottest_inlet(plan: Plan, grid: Grid, rack: Rectangle, inlet: Inlet) -> Bool {
+  is_inlet(plan, grid.layout, rack, inlet) and every other: Inlet {
+    if is_inlet(plan, grid.layout, rack, other) { is_preferred(inlet, other, grid) }
+  }
+}
+
+spec fn is_preferred(a: Inlet, b: Inlet, grid: Grid) -> Bool {
+  (first, second) = (grid.cells[a.cell].to_f32(), grid.cells[b.cell].to_f32())
+  first > second or (first == second and a.cell <= b.cell)
+}
+
+spec fn is_listed_before(a: HotRack, b: HotRack, grid: Grid) -> Bool {
+  (first, second) = (grid.cells[a.inlet.cell].to_f32(), grid.cells[b.inlet.cell].to_f32())
+  a.rack != b.rack and (first > second or (first == second and a.rack < b.rack))
+}
+
+// The sort is stable, so equals keep the plan's order.
+fn sort_hottest_first(edit hot: [HotRack], grid: Grid) {
+  proved require every listed in hot {
+    listed.inlet.cell < grid.cells.size and grid.cells[listed.inlet.cell].to_f32().is_finite()
+  }
+
+  proved require every second in 0..hot.size {
+    every first in 0..second { hot[first].rack < hot[second].rack }
+  }
+
+  claim every listed: HotRack { hot.has(listed) == (old hot).has(listed) }
+  claim every second in 0..hot.size {
+    every first in 0..second { is_listed_before(hot[first], hot[second], grid) }
+  }
+
+  hot.sort_by(listed => -listed.inlet.temperature(grid))
+}
+
+fn probes_by_cell(plan: Plan, layout: Layout) -> Map<Size, Size> {
+  claim finds_probes(result, plan, layout)
+
+  var found = Map<Size, Size>()
+  for index, probe in plan.probes { found[layout.cell_at(probe.square)] = index }
+  found
+}
+
+fn hottest_inlet(
+  plan: Plan,
+  grid: Grid,
+  probe_in_cell: Map<Size, Size>,
+  rack: Rectangle,
+) -> Inlet? {
+  proved require heatmap.fits(plan, grid) and finds_probes(probe_in_cell, plan, grid.layout)
+  proved require plan.floor.obstacles.has(rack)
+
+  claim if result is some(inlet) {
+    is_hottest_inlet(plan, grid, rack, inlet) and grid.cells[inlet.cell].to_f32().is_finite()
+  } else {
+    every inlet: Inlet { not is_inlet(plan, grid.layout, rack, inlet) }
+  }
+
+  hottest(inlets(plan, grid, probe_in_cell, rack), grid)
 }
 
 // Returns a rack's inlet cells. One that qualifies in both ways is there twice.
 fn inlets(plan: Plan, grid: Grid, probe_in_cell: Map<Size, Size>, rack: Rectangle) -> List<Inlet> {
+  proved require heatmap.fits(plan, grid) and finds_probes(probe_in_cell, plan, grid.layout)
+  proved require plan.floor.obstacles.has(rack)
+
+  claim every inlet: Inlet {
+    result.has(inlet) == is_inlet(plan, grid.layout, rack, inlet)
+  }
+
   var found = List<Inlet>()
-  for cell in grid.layout.cells_around(rack) {
+  around = grid.layout.cells_around(rack)
+  for done, cell in around {
+    invariant every inlet: Inlet {
+      found.has(inlet)
+        == (around[..done].has(inlet.cell) and is_open_aisle_cell(plan, grid.layout, inlet))
+    }
+
     if open_aisle_of(plan, grid, probe_in_cell, cell) is some(aisle) {
       found.push(Inlet { cell, aisle })
     }
   }
 
   // No probe is buried in a rack, so one that the rack reaches is on its edge.
-  for probe in plan.probes {
+  spec beside = found
+  prove every inlet: Inlet {
+    beside.has(inlet)
+      == (is_open_aisle_cell(plan, grid.layout, inlet) and grid.layout.is_beside(inlet.cell, rack))
+  }
+
+  prove every probe in plan.probes {
+    rack.reaches(probe.position) == is_on_edge(probe.position, rack)
+  }
+
+  for done, probe in plan.probes {
+    invariant every inlet: Inlet {
+      found.has(inlet)
+        == (beside.has(inlet) or any earlier in plan.probes[..done] {
+          gives_inlet(plan, grid.layout, rack, earlier, inlet)
+        })
+    }
+
     if rack.reaches(probe.position) and plan.aisle_at(probe.square) is some(aisle) {
       found.push(Inlet { cell: grid.layout.cell_at(probe.square), aisle })
+    }
+  }
+
+  prove every inlet: Inlet {
+    every probe in plan.probes {
+      if inlet.aisle < plan.aisles.size and grid.layout.cell_at(probe.square) == inlet.cell {
+        heatmap.is_in_aisle(plan, grid.layout, inlet.cell, plan.aisles[inlet.aisle])
+          == plan.aisles[inlet.aisle].area.covers(probe.square)
+      }
     }
   }
 
@@ -55,6 +223,16 @@ fn inlets(plan: Plan, grid: Grid, probe_in_cell: Map<Size, Size>, rack: Rectangl
 
 // Returns a cell's aisle, unless it's in none or its center isn't on open floor.
 fn open_aisle_of(plan: Plan, grid: Grid, probe_in_cell: Map<Size, Size>, cell: Size) -> Size? {
+  proved require heatmap.fits(plan, grid) and finds_probes(probe_in_cell, plan, grid.layout)
+  proved require cell < grid.cells.size
+
+  claim if result is some(index) { index < plan.aisles.size }
+  claim every index, aisle in plan.aisles {
+    (result == index)
+      == (plan.floor.is_open(grid.layout.center_of(cell))
+        and heatmap.is_in_aisle(plan, grid.layout, cell, aisle))
+  }
+
   center = grid.layout.center_of(cell)
   if probe_in_cell.get(cell) is some(index) {
     return if plan.floor.is_open(center) { plan.aisle_at(plan.probes[index].square) } else { none }
@@ -66,6 +244,16 @@ fn open_aisle_of(plan: Plan, grid: Grid, probe_in_cell: Map<Size, Size>, cell: S
 
 // Of equally hot cells, the one with the lowest number has the lowest row, and then column.
 fn hottest(candidates: [Inlet], grid: Grid) -> Inlet? {
+  proved require every inlet in candidates {
+    inlet.cell < grid.cells.size and grid.cells[inlet.cell].to_f32().is_finite()
+  }
+
+  claim if result is some(best) {
+    candidates.has(best) and every inlet in candidates { is_preferred(best, inlet, grid) }
+  } else {
+    candidates.is_empty()
+  }
+
   var best = try candidates.first()
   for inlet in candidates {
     (own, highest) = (inlet.temperature(grid), best.temperature(grid))
