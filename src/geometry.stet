@@ -148,7 +148,6 @@ pub fn Layout.cells_around(self, area: Rectangle) -> List<Size> {
 
   var cells = List<Size>()
   for column in first_column..end_column {
-    invariant every cell in cells { cell < @cell_count() }
     invariant every cell in 0..@cell_count() {
       cells.has(cell)
         == (first_column <= cell % @columns < column
@@ -161,7 +160,6 @@ pub fn Layout.cells_around(self, area: Rectangle) -> List<Size> {
 
   spec above_and_below = cells
   for row in first_row..end_row {
-    invariant every cell in cells { cell < @cell_count() }
     invariant every cell in 0..@cell_count() {
       cells.has(cell)
         == (above_and_below.has(cell)

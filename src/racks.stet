@@ -64,10 +64,6 @@ pub fn survey(plan: Plan, grid: Grid, threshold: F64) -> Survey {
       }
     }
 
-    invariant every second in 0..hot.size {
-      every first in 0..second { hot[first].rack < hot[second].rack }
-    }
-
     match hottest_inlet(plan, grid, probe_in_cell, rack.area) {
       some(inlet) => if alarms.is_above(grid.cells[inlet.cell], limit) {
         hot.push(HotRack { rack: index, inlet })

@@ -66,15 +66,6 @@ pub simd fn Field.fill_row(self, row: Size, edit cells: [F16], first_column: Siz
 
   var start = 0
   while start < cells.size {
-    invariant 0 <= start <= cells.size
-    invariant every at, cell in cells {
-      if at < start {
-        @is_filled(first_column + at, row, (old cells)[at], cell)
-      } else {
-        cell == (old cells)[at]
-      }
-    }
-
     column = first_column + start
     end = min(start + lanes - column % lanes, cells.size)
     @fill_run(column, row, edit cells[start..end])

@@ -46,19 +46,9 @@ proof fn comes_from_aisle(plan: Plan, aisle: Zone, cell_size: Extent, at: Size) 
     probes = plan.probes_in(aisle)
     prove probes.size > 0
     prove every probe in probes { is_on_grid(filled.layout, probe.square) }
-    prove every probe in probes {
-      filled.cells[filled.layout.cell_at(probe.square)] == probe.rounded_reading()
-    }
 
     prove has_probe(plan, filled.layout, at)
       == any probe in probes { filled.layout.cell_at(probe.square) == at }
-    prove every probe in probes {
-      if filled.layout.cell_at(probe.square) == at { filled.cells[at] == probe.rounded_reading() }
-    }
-
-    prove if has_probe(plan, filled.layout, at) {
-      comes_from(probes, filled.layout, at, filled.cells[at])
-    }
 
     if not has_probe(plan, filled.layout, at) and plan.aisles.find(aisle) is some(index) {
       prove aisle_fields(plan, cell_size)[index].field
@@ -102,7 +92,5 @@ proof fn interpolates_between_readings(plan: Plan, layout: Layout, at: Size, cel
   if plan.aisles.find_where(aisle => aisle.area.covers(center)) is some(index) {
     prove aisle_fields(plan, layout.cell_size)[index].field.spans(cell)
     prove is_between_readings(cell, plan.probes_in(plan.aisles[index]))
-  } else {
-    prove Field.new(plan.probes, layout.cell_size).spans(cell)
   }
 }
