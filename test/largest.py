@@ -26,6 +26,14 @@ assert run("fill plan -c 0.001 -t 80.6 -o grid") == (0, "column,row,x,y,temperat
 with open("grid", "rb") as grid:
     assert grid.read(16) == struct.pack("<4sIII", b"RIH1", 10_000, 10_000, 1)
     assert grid.read() == struct.pack("<e", 80.6) * LIMIT
+
+hall = "floor 10 10\naisle cold 0 0 10 5\nrack R 0 5 10 1\nprobe a 7 2 28\nprobe exhaust 7 6 38\n"
+Path("plan").write_text(hall)
+listed = "rack,aisle,column,row,x,y,temperature\nR,cold,0,4999,0.000,4.999,28.000\n"
+assert run("fill plan -c 0.001 -t 27 -o grid --racks") == (0, listed, "")
+with open("grid", "rb") as grid:
+    grid.seek(16)
+    assert grid.read(LIMIT) == struct.pack("<e", 28) * (LIMIT // 2)
 os.remove("grid")
 
 save_row("before", LIMIT + 1, 20)
