@@ -1,6 +1,6 @@
 # Rack inlet heatmap
 
-`heatmap` finds the hot spots between a data center's temperature probes. It fills a grid from a floor plan by inverse distance weighting, saves it as half floats, and lists the cells that are too hot. It can also compare two grids, to show where an aisle warmed.
+`heatmap` finds the hot spots between a data center's temperature probes. It fills a grid from a floor plan by inverse distance weighting, saves it as half floats, and lists the cells or the racks that are too hot. It can also compare two grids, to show where an aisle warmed.
 
 ## Running it
 
@@ -18,6 +18,38 @@ That saves the grid, and prints the cells above 27 degrees as CSV. `x` and `y` a
 
 The threshold is rounded to half precision just as a reading is, and a cell is listed if its saved value is above that. So a reading that equals the threshold raises no alarm.
 
+To see which racks to walk to, mark each cold aisle in the plan and add `--racks`. The example hall has one aisle, between its two rows of racks:
+
+    floor 3.6 3.6
+
+    rack A1 0.6 0 0.6 1.2
+    rack A2 1.2 0 0.6 1.2
+    rack A3 1.8 0 0.6 1.2
+    rack A4 2.4 0 0.6 1.2
+    rack B1 0.6 2.4 0.6 1.2
+    rack B2 1.2 2.4 0.6 1.2
+    rack B3 1.8 2.4 0.6 1.2
+    rack B4 2.4 2.4 0.6 1.2
+    blocked pillar 0 0 0.6 0.6
+    aisle cold1 0.6 1.2 2.4 1.2
+
+    probe A1-inlet 0.9 1.2 21.5
+    probe A4-inlet 2.7 1.2 28.4
+    probe B1-inlet 0.9 2.4 20.8
+    probe B4-inlet 2.7 2.4 24.1
+
+This saves the same grid as before, and lists the racks above 24 degrees in place of the cells:
+
+    tmp/heatmap fill examples/morning.plan --cell 0.3 --threshold 24 --out tmp/morning.grid --racks
+
+Each line gives a rack's hottest inlet cell, and the hottest rack comes first.
+
+    rack,aisle,column,row,x,y,temperature
+    A4,cold1,9,4,2.850,1.350,28.406
+    A3,cold1,7,4,2.250,1.350,26.813
+    B3,cold1,7,7,2.250,2.250,24.203
+    B4,cold1,8,7,2.550,2.250,24.188
+
 To see which cells warmed by more than 2 degrees, once one probe reads higher:
 
     sed 's/24.1$/26.5/' examples/morning.plan > tmp/noon.plan
@@ -33,20 +65,40 @@ That prints the lines below. Without `--rise`, it lists every cell that warmed a
 
 `fill` refuses a grid of more than 100,000,000 cells, blocked ones included, so use a larger cell for a larger floor. `compare` still opens larger grids that were saved earlier.
 
-The exit code is 0 whether or not any cell is listed. It's 1 if a plan or a grid is refused, or if `--out` leads to the plan or to where the list goes. It's 2 for any other wrong command line, or a file that can't be read or written.
+The exit code is 0 whether or not anything is listed, and even if a rack is unchecked. It's 1 if a plan or a grid is refused, if `--racks` is given for a plan with no aisles, or if `--out` leads to the plan or to where the list goes. It's 2 for any other wrong command line, or a file that can't be read or written.
 
 ## The floor plan
 
-A plan is a UTF-8 text file such as [examples/morning.plan](examples/morning.plan), in which `#` begins a comment. Lengths are in meters from one corner of the floor, with up to three decimals. X and Y of a rack are its corner nearest to that one.
+A plan is a UTF-8 text file such as [examples/morning.plan](examples/morning.plan), in which `#` begins a comment. Lengths are in meters from one corner of the floor, with up to three decimals. X and Y of a rack or an aisle are its corner nearest to that one.
 
     floor WIDTH DEPTH               # once, before the others
     rack NAME X Y WIDTH DEPTH
     blocked NAME X Y WIDTH DEPTH    # a pillar, a cooler or the like
+    aisle NAME X Y WIDTH DEPTH      # a cold aisle
     probe NAME X Y READING          # in the aisle, or on a rack's face
 
 Every line has to end with LF, CR LF or a lone CR. A plan whose last line doesn't is refused as cut short, even if that line is only spaces or a comment. A plan is also refused if two probes have the same name, as when one was moved and its old line was left in.
 
-A cell is blocked if it has no probe, and its center is under a `rack` or `blocked` area or past the floor's edge. A center that's exactly on a rack's face or a wall goes by what's on its side of higher X and Y. Any other cell without a probe gets the mean of all the readings, each weighted by one over the square of its distance from the cell's center. Every probe counts for every cell, even through racks.
+A cell is blocked if it has no probe, and its center is under a `rack` or `blocked` area or past the floor's edge. A center that's exactly on a rack's face or a wall goes by what's on its side of higher X and Y. Any other cell without a probe gets a mean of readings, each weighted by one over the square of its distance from the cell's center. In an aisle, only that aisle's probes count. Anywhere else every probe does, even through racks.
+
+### Aisles
+
+An aisle may overlap racks and blocked areas, and never changes which cells are blocked. Aisles may touch. A plan is refused if two of them overlap or have one name, or if one has no probe.
+
+A probe belongs to the aisle that it stands in. On an aisle's edge it takes the side of higher X and Y, unless a rack or a wall is there. So a probe on a rack's face is in the aisle that it faces. A cell with a probe is in that probe's aisle, or in none if the probe is in none. Any other cell with a value is in the aisle that has its center, and a center on an edge goes by its side of higher X and Y.
+
+## The rack list
+
+A rack's inlet cells are the aisle cells, on any side of it, that meet either test:
+
+1. The cell's center is on open floor, and it shares a side with a cell whose center is under the rack.
+2. The cell's probe is on the rack's edge, corners included.
+
+A rack is listed if its hottest inlet cell is above the threshold, judged as for the list of cells. Of equally hot cells, the line gives the one in the lowest row, and then the lowest column. Equally hot racks keep the plan's order. Racks that share a name are listed separately, and blocked areas never are. A name with a comma or a double quote goes in double quotes, with its own quotes doubled.
+
+A rack has no inlet cell if it faces no aisle, or if the cells are too coarse. It isn't known to be cool, so standard error names it:
+
+    heatmap: rack spare at 3.000 2.000 is unchecked: it faces no aisle, or the cells are too coarse
 
 ## The grid file
 
@@ -64,14 +116,18 @@ Every number is little-endian.
 
 For every plan, once its lines have been read as numbers:
 
-- No grid is made from a plan that has two probes with one name.
+- No grid is made from a plan that has two probes with one name, an aisle with no probe, or two aisles that overlap or have one name.
 - Every filled cell lies between the lowest and highest readings, each rounded to half precision. The code ensures that by limiting each mean to that range.
+- An aisle's cells lie between that aisle's own lowest and highest rounded readings, in the same way.
+- No reading from outside an aisle changes its cells: if two plans have the same floor and the same probes in an aisle, each cell that's in the aisle in both has the same value in both.
 - A probe's cell has the probe's position inside it or on its edge. On a line between cells, it's on a side where open floor touches the probe, chosen as [NOTES.md](NOTES.md) says.
 - That cell holds exactly the probe's reading, rounded to half precision.
 - A plan that puts two probes in one cell is refused. The only other refusal, once the probes are placed, is of a grid of more than 100,000,000 cells, and every such grid is refused.
 - A cell holds the one no-value pattern exactly when it has no probe, and its center is under a rack or a blocked area, or on or past the floor's edge.
 - The grid's bytes are accepted again, and give the same grid.
 - No cell is chosen for the alarm list unless some probe reads above the threshold, with both rounded to half precision. That's for a threshold within ±65,504.
+- The racks chosen for the rack list are exactly those with an inlet cell above the threshold. Each is chosen once, in the order given above, with its hottest inlet cell and that cell's aisle. The racks found to be unchecked are exactly those with no inlet cell.
+- If an aisle's probe is on a rack's edge and reads above the threshold, that rack is chosen. No rack is chosen for an aisle in which no probe reads above the threshold. Both go by rounded values, for a threshold within ±65,504.
 
 For every grid:
 
@@ -83,19 +139,21 @@ For every grid:
 
 For the commands:
 
-- `fill` saves nothing but the grid of the plan that it read, at the given cell size, so a refused plan leaves the old file alone. It saves only to `--out`, after checking that this isn't the plan. It chooses its alarms from the grid that it saved, by the given threshold.
+- `fill` saves nothing but the grid of the plan that it read, at the given cell size, so a refused plan leaves the old file alone. It saves only to `--out`, after checking that this isn't the plan. It chooses its alarms or its racks from the grid that it saved, by the given threshold.
+- `fill --racks` saves the same grid as `fill`, and none from a plan with no aisles.
 - `fill` never saves a grid from a plan that stops in the middle of a line.
 - `compare` changes no file, and chooses its cells by the rise from the first file to the second.
 
-These proofs stop where the chosen cells are turned into text. Apart from the decoder's, they don't rule out a panic, and none rules out running out of memory.
+These proofs stop where the chosen cells and racks are turned into text. Apart from the decoder's, they don't rule out a panic, and none rules out running out of memory.
 
 ## What's only tested
 
-- That the values between probes are the weighted means. They're compared with a plain model on generated plans, and with a Python reference on a hall of 3,840 probes. The sums are in single precision, so a mean that's almost halfway between two half floats may round either way. That error grows with the number of probes: with 83,500 of them, a cell was 0.014 degrees off, where rounding alone gives at most 0.008.
-- Reading the plan's text: that each line becomes the right rack or probe, and which plans are refused there, as for a probe inside a rack. The plain model gives the program its plans as text, and places the probes by itself.
+- That the values between probes are the weighted means. They're compared with a plain model on generated plans, and with a Python reference on a hall of 3,840 probes and on one with aisles. The sums are in single precision, so a mean that's almost halfway between two half floats may round either way. That error grows with the number of probes: with 83,500 of them, a cell was 0.014 degrees off, where rounding alone gives at most 0.008.
+- Reading the plan's text: that each line becomes the right rack, blocked area, aisle or probe, and which plans are refused there, as for a probe inside a rack. The plain model gives the program its plans as text, and places the probes by itself.
 - That rounding never puts a lower reading above a higher threshold. It's tried on both sides of every step between two half floats.
 - That a grid file is refused if a cell holds an infinity or another NaN. All 65,536 patterns are tried.
-- The command line and the exit codes, that a run does save and print, and the text of the lists.
+- The command line and the exit codes, that a run does save and print, the text of the lists, and that each unchecked rack is named on standard error.
+- That a plan with no aisles gives the same grid and list as it did before there were aisles. The earlier tests still pass, and the two versions were compared once, by hand, on random plans.
 - That `compare` opens grids of more than 100,000,000 cells.
 - That the grid and the list never land in the same file or pipe.
 - That a crash, a failing disk or a second run leaves a whole grid file, either the old or the new.
@@ -106,9 +164,12 @@ Array bounds, overflow and the conditions on types, such as that a rack is withi
 
 - A plan that's cut exactly between two lines looks whole, so it's used without the lines that are missing. A script can avoid that by writing the plan under another name, and then renaming it.
 - A reading that's barely higher than the threshold may round to the same value, and go unlisted. At a threshold of 27.2, 27.22 is listed and 27.21 isn't. Half floats are 0.016 apart from 16 to 32, 0.031 from there to 64, and 0.063 from there to 128.
+- A probe that's in no aisle never affects the rack list, even if it's on a rack's edge. That can include one at the very corner of a rack, where an aisle ends.
 - The grid file doesn't say which floor it's of. So two different halls will be compared, if their grids have the same columns, rows and cell size.
 - The grid file has no checksum, so damage that turns one temperature into another goes unnoticed.
 
 ## Speed
 
 Time grows with the number of open cells times the number of probes. On four cores, a 100 by 60 m hall with 480 probes takes 0.4 s in 2 cm cells (15 million). The largest grid, a 100 by 100 m hall in 1 cm cells with as many probes, takes 2.4 s and 0.4 GiB, or 4.4 s and 0.6 GiB if every open cell is listed. Comparing two of those takes 3.7 s and 0.8 GiB if every open cell warmed.
+
+Aisles and `--racks` add little in a real hall: the largest grid, with 21 aisles and 6,560 racks, takes about 3 s and 0.4 GiB. But the time also grows with the number of aisles times the number of racks and probes, so 40,000 of each take 34 s.

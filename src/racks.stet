@@ -181,13 +181,13 @@ fn inlets(plan: Plan, grid: Grid, probe_in_cell: Map<Size, Size>, rack: Rectangl
     }
   }
 
-  // No probe is buried in a rack, so one that the rack reaches is on its edge.
   spec beside = found
   prove every inlet: Inlet {
     beside.has(inlet)
       == (is_open_aisle_cell(plan, grid.layout, inlet) and grid.layout.is_beside(inlet.cell, rack))
   }
 
+  // No probe is buried in a rack, so one that the rack reaches is on its edge.
   prove every probe in plan.probes {
     rack.reaches(probe.position) == is_on_edge(probe.position, rack)
   }
