@@ -231,6 +231,8 @@ fn interpolate(floor: Floor, field: Field, aisles: [AisleField], layout: Layout)
   claim result.size == layout.cell_count()
   claim every at, cell in result { is_interpolated(floor, field, aisles, layout, at, cell) }
 
+  // The cells begin unmarked. Saying so here and in each row keeps the proof quick.
+  prove field.lowest != no_value
   var cells = List.filled(layout.cell_count(), field.lowest)
   cells.parallel_chunks(layout.columns, (start, edit row_cells) => {
     invariant every at, cell in cells {
@@ -242,15 +244,17 @@ fn interpolate(floor: Floor, field: Field, aisles: [AisleField], layout: Layout)
     }
 
     row = start / layout.columns
-    mark_blocked(floor, layout, row, edit row_cells)
-    field.fill_row(row, edit row_cells)
-    refill_aisles(aisles, layout, row, edit row_cells)
+    prove every cell in row_cells { cell != no_value }  // No other row has touched these.
+    interpolate_row(floor, field, aisles, layout, row, edit row_cells)
+
+    // What holds by column and row also holds by the cell's number.
     prove start == row * layout.columns
     prove every column, cell in row_cells {
       is_interpolated(floor, field, aisles, layout, start + column, cell)
     } by {
       prove (start + column) % layout.columns == column and (start + column) / layout.columns == row
-      prove layout.center_of(start + column) == layout.center(column, row)
+      prove start + column < layout.cell_count()
+      prove is_value_for(floor, field, aisles, layout, column, row, cell)
     }
   })
 
@@ -265,11 +269,50 @@ spec fn is_interpolated(
   at: Size,
   cell: F16,
 ) -> Bool {
-  if at >= layout.cell_count() { return false }
-  center = layout.center_of(at)
+  at < layout.cell_count()
+    and is_value_for(floor, field, aisles, layout, at % layout.columns, at / layout.columns, cell)
+}
+
+fn interpolate_row(
+  floor: Floor,
+  field: Field,
+  aisles: [AisleField],
+  layout: Layout,
+  row: Size,
+  edit cells: [F16],
+) {
+  require row < layout.rows, cells.size == layout.columns
+  proved require are_apart(aisles)
+
+  claim every column, cell in cells {
+    (old cells)[column] == no_value or is_value_for(floor, field, aisles, layout, column, row, cell)
+  }
+
+  mark_blocked(floor, layout, row, edit cells)
+  field.fill_row(row, edit cells)
+  prove every column, cell in cells {
+    if floor.is_open(layout.center(column, row)) {
+      (old cells)[column] == no_value or field.gives(column, row, cell)
+    } else {
+      cell == no_value
+    }
+  }
+
+  refill_aisles(aisles, layout, row, edit cells)
+}
+
+spec fn is_value_for(
+  floor: Floor,
+  field: Field,
+  aisles: [AisleField],
+  layout: Layout,
+  column: Size,
+  row: Size,
+  cell: F16,
+) -> Bool {
+  center = layout.center(column, row)
   if not floor.is_open(center) { return cell == no_value }
 
-  (column, row) = (at % layout.columns, at / layout.columns)
   cell != no_value
     and (every aisle in aisles {
       if aisle.area.covers(center) { aisle.field.gives(column, row, cell) }

@@ -27,6 +27,8 @@ pub spec fn Field.gives(self, column: Int, row: Size, cell: F16) -> Bool {
 }
 
 pub spec fn Field.value_at(self, column: Int, row: Size) -> F16 {
+  opaque
+
   @round_into_range(weighted_means(@sources, column - column % lanes, row)[column % lanes])
 }
 
