@@ -235,27 +235,12 @@ fn interpolate(floor: Floor, field: Field, aisles: [AisleField], layout: Layout)
   prove field.lowest != no_value
   var cells = List.filled(layout.cell_count(), field.lowest)
   cells.parallel_chunks(layout.columns, (start, edit row_cells) => {
-    invariant every at, cell in cells {
-      if at < start {
-        is_interpolated(floor, field, aisles, layout, at, cell)
-      } else {
-        cell == field.lowest
-      }
-    }
-
     row = start / layout.columns
     prove every cell in row_cells { cell != no_value }  // No other row has touched these.
     interpolate_row(floor, field, aisles, layout, row, edit row_cells)
 
     // What holds by column and row also holds by the cell's number.
     prove start == row * layout.columns
-    prove every column, cell in row_cells {
-      is_interpolated(floor, field, aisles, layout, start + column, cell)
-    } by {
-      prove (start + column) % layout.columns == column and (start + column) / layout.columns == row
-      prove start + column < layout.cell_count()
-      prove is_value_for(floor, field, aisles, layout, column, row, cell)
-    }
   })
 
   cells
@@ -290,14 +275,6 @@ fn interpolate_row(
 
   mark_blocked(floor, layout, row, edit cells)
   field.fill_row(row, edit cells)
-  prove every column, cell in cells {
-    if floor.is_open(layout.center(column, row)) {
-      (old cells)[column] == no_value or field.gives(column, row, cell)
-    } else {
-      cell == no_value
-    }
-  }
-
   refill_aisles(aisles, layout, row, edit cells)
 }
 

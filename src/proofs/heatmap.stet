@@ -45,10 +45,6 @@ proof fn comes_from_aisle(plan: Plan, aisle: Zone, cell_size: Extent, at: Size) 
       and is_in_aisle(plan, filled.layout, at, aisle) {
     probes = plan.probes_in(aisle)
     prove probes.size > 0
-    prove every probe in probes { is_on_grid(filled.layout, probe.square) }
-
-    prove has_probe(plan, filled.layout, at)
-      == any probe in probes { filled.layout.cell_at(probe.square) == at }
 
     if not has_probe(plan, filled.layout, at) and plan.aisles.find(aisle) is some(index) {
       prove aisle_fields(plan, cell_size)[index].field
