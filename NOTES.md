@@ -1,7 +1,8 @@
 # Notes
 
 ## Open questions about the spec
-- Should a probe at the very end of a row of racks count for the aisle? On an aisle's edge, a probe takes the side that it would on a line between cells. At a rack's corner that can be the open floor just past the aisle's end, as at 3.0 1.2 in the example hall. Such a probe is in no aisle, so its reading never reaches the rack list, and nothing says so. That follows the ticket's words. Moving the probe a millimeter along the rack's face puts it in the aisle.
+- May a dead probe in an aisle take a reading from outside that aisle? The ticket for dead probes says the nearest live probe, but rule 10 says that no outside reading ever changes an aisle's cells, and the ticket doesn't lift that. The nearest is often just through the rack, in the hot aisle or the next cold one, so it could list a cool rack or hide a hot one. Rule 10 is kept: such a probe takes the nearest live probe in its own aisle.
+- Should one aisle whose probes are all dead stop the whole map? It does, as an aisle with no probe does. Rule 10 leaves it no reading to take, and rule 4 doesn't let its cells go without a value. To get a map meanwhile, comment out that `aisle` line. Its probes then take the nearest live reading anywhere, and racks that face no other aisle are named as unchecked.
 
 ## Rules that must always hold
 1. No cell is colder than the coldest probe or hotter than the hottest, once those are rounded to half precision.
@@ -15,16 +16,19 @@
 9. `fill` refuses a grid of more than 100,000,000 cells, before it takes the memory.
 10. An aisle's cells lie between that aisle's own lowest and highest rounded readings, and no reading from outside it ever changes them.
 11. Aisles never change which cells are blocked, and `--racks` never changes the grid.
-12. No grid is made from a plan in which an aisle has no probe, or two aisles overlap or have one name.
+12. No grid is made from a plan in which an aisle has no live probe, or two aisles overlap or have one name.
 13. The rack list has exactly the racks that have an inlet cell above the rounded threshold in the saved grid, once each, and never a blocked area.
 14. A rack with no inlet cell never passes for cool: standard error names it as unchecked. `--racks` is refused for a plan with no aisles.
 15. Without `--racks`, a plan with no aisles gives the same grid and list as it did before there were aisles, byte for byte.
+16. A dead probe's cell holds a live probe's rounded reading, and standard error says whose. No grid is made from a plan whose probes are all dead.
+17. A plan with no dead probe gives the same grid, list and exit code as it did before probes could be dead.
+18. With `--racks`, standard error names each probe that's on an aisle's edge, corners included, but in no aisle.
 
 ## Other rules
 - A probe on a line between cells is in the cell with the higher column or row, unless a rack or a wall is on that side. Then it's in the cell on the open side. At a rack's corner, open floor on the side of the higher rows is chosen first, even if that means the lower column.
 - A probe on an aisle's edge takes its side in the same way.
 - A rack, an aisle or a probe past the floor's edge is refused, and so is a probe that touches no open floor, as in the middle of a rack, and a plan with no probes. Racks may overlap.
-- If a plan's aisles have several faults, a repeated name is reported first, then an overlap, and then an aisle with no probe. A plan with aisles and no probes at all is refused for its first aisle.
+- If a plan's aisles have several faults, a repeated name is reported first, then an overlap, and then the first aisle with no live probe. A plan with aisles and no probes at all is refused for its first aisle. One whose probes are all dead is refused as that, whatever is wrong with its aisles.
 - An empty plan counts as cut short. A plan that's cut short is refused as that, whatever else is wrong with its lines.
 - A plan that isn't UTF-8, even in a comment, counts as a file that can't be read. That includes one that's cut in the middle of a character.
 - A name is one word. Two probes' names, or two aisles', match only if they're the same byte for byte, so `a` and `A` differ. Racks and blocked areas may repeat names, and may share one with a probe.
@@ -38,6 +42,8 @@
 - `--out` can't be a named pipe, or the shell's `>(…)`.
 - The lists of cells go a row at a time. All lists count columns and rows from 0, and always have a heading. Centers are rounded down to a millimeter, and temperatures to the nearest three decimals.
 - Racks and inlet cells are equally hot if their saved values are equal, and 0 equals -0.
+- On standard error, the dead probes come first, then the probes on an aisle's edge, and then the unchecked racks. A dead probe on an aisle's edge may get both lines. A refused plan gets none of them.
+- Dead probes are named before the grid is saved, so they're named even if saving fails.
 - Each unchecked rack gets its own line on standard error, in the plan's order and before the list. The line gives the rack's X and Y too, since names may repeat.
 - A comparison leaves out cells that only one grid blocks, and counts them on standard error.
 - A grid file is refused if a cell holds an infinity, or a NaN other than the no-value pattern.
