@@ -15,6 +15,12 @@ pub type Extent = Int where 1 <= it <= max_length
 // A place, measured from the floor's corner. It also names the square millimeter that begins there.
 pub data Point { x: Int, y: Int }
 
+// It's exact, so equal distances tie. Between opposite corners of the largest floor, it just fits.
+pub fn Point.squared_distance_to(self, other: Point) -> Int {
+  (across, down) = (@x - other.x, @y - other.y)
+  across * across + down * down
+}
+
 pub data Rectangle { x: Offset, y: Offset, width: Extent, depth: Extent }
 
 pub fn Rectangle.covers(self, square: Point) -> Bool {
