@@ -100,6 +100,7 @@ fn fill(plan_path: Path, options: FillOptions) {
   }
 
   filled = heatmap.fill(plan, options.cell.units) catch e { fail Refused { message: "{e}" } }
+  name_dead_probes(plan)
   io.save(out, filled.encode())
   if options.racks {
     list_racks(plan, filled, options.threshold)
@@ -109,18 +110,24 @@ fn fill(plan_path: Path, options: FillOptions) {
   }
 }
 
+fn name_dead_probes(plan: Plan) {
+  for probe in plan.probes {
+    if probe.stand_in is some(stand_in) { warn(report.dead_warning(probe, stand_in)) }
+  }
+}
+
 fn list_racks(plan: Plan, filled: Grid, threshold: F64) {
   proved require heatmap.fits(plan, filled)
 
   survey = racks.survey(plan, filled, threshold)
 
   // These come first, since the run ends early if the list's reader stops, as `head` does.
-  for rack in survey.unchecked {
-    Log.line("heatmap: {system.unquoted_line(report.unchecked_warning(plan.racks[rack]))}")
-  }
+  for rack in survey.unchecked { warn(report.unchecked_warning(plan.racks[rack])) }
 
   io.with_stdout(write => report.write_racks(plan, filled, survey.hot, write))
 }
+
+fn warn(message: Str) { Log.line("heatmap: {system.unquoted_line(message)}") }
 
 // A file or a pipe can't take both the grid and the list. A device such as /dev/null keeps neither.
 fn collides_with_list(out: Path) -> Bool {

@@ -47,8 +47,10 @@ test "a refused plan leaves the last grid alone" with scenarios {
   with_tool(() => {
     write_file("grid", "the last grid")
     write_file("typo", "floor 4 1\nprobe a 1 1 warm\n")
-    expect run_command("fill typo -c 1 -t 27 -o grid")
-      == failure(1, "line 2: a reading has to be a number from -65504 to 65504")
+    expect run_command("fill typo -c 1 -t 27 -o grid") == failure(
+      1,
+      "line 2: a reading has to be a number from -65504 to 65504, or dead in lower case",
+    )
     expect run_command("fill morning -c 3 -t 27 -o grid")
       == failure(1, "probes a and b are both in the cell at column 0, row 0")
     write_file("bare", "floor 4 1\n")
@@ -420,5 +422,176 @@ test "--racks is refused for a plan with no aisles" with scenarios {
     expect run_command("fill plain --cell 1 --threshold=27 --out grid --racks")
       == failure(1, "--racks needs a plan that marks at least one aisle")
     expect read_file("grid") == "the last grid"
+  })
+}
+
+fn dead(probe: Str, stand_in: Str) -> Text {
+  "heatmap: probe {probe} is dead, and takes the reading of {stand_in}\n"
+}
+
+fn run_cells(plan: Str, threshold: Str) -> CommandResult {
+  write_file("hall", plan)
+  run_command("fill hall --cell 1 --threshold={threshold} --out grid")
+}
+
+test "a dead probe takes the nearest live reading, and counts in the weighting" with scenarios {
+  with_tool(() => {
+    probes = "probe west 0.5 0.5 30\nprobe quiet 1.5 0.5 dead\nprobe east 4.5 0.5 20\n"
+    expect run_cells("floor 5 1\n{probes}", "25") == CommandResult {
+      stdout: alarm_heading
+        + "0,0,0.500,0.500,30.000\n1,0,1.500,0.500,30.000\n2,0,2.500,0.500,28.328\n",
+      stderr: dead("quiet", "west"),
+    }
+  })
+}
+
+test "of two equally near probes, the first in the plan stands in" with scenarios {
+  with_tool(() => {
+    probes = "probe quiet 2.5 0.5 dead\nprobe east 4.5 0.5 30\nprobe west 0.5 0.5 20\n"
+    expect run_cells("floor 5 1\n{probes}", "25") == CommandResult {
+      stdout: """
+        column,row,x,y,temperature
+        1,0,1.500,0.500,25.266
+        2,0,2.500,0.500,30.000
+        3,0,3.500,0.500,29.469
+        4,0,4.500,0.500,30.000
+
+        """,
+      stderr: dead("quiet", "east"),
+    }
+  })
+}
+
+test "a dead probe doesn't pass on the reading that it took" with scenarios {
+  hall = """
+    floor 6 1
+    probe west 0.5 0.5 30
+    probe one 2.5 0.5 dead
+    probe two 3.5 0.5 dead  # unplugged
+    probe east 5.5 0.5 20
+
+    """
+
+  with_tool(() => {
+    expect run_cells(hall, "0") == CommandResult {
+      stdout: """
+        column,row,x,y,temperature
+        0,0,0.500,0.500,30.000
+        1,0,1.500,0.500,28.656
+        2,0,2.500,0.500,30.000
+        3,0,3.500,0.500,20.000
+        4,0,4.500,0.500,21.344
+        5,0,5.500,0.500,20.000
+
+        """,
+      stderr: dead("one", "west") + dead("two", "east"),
+    }
+  })
+}
+
+test "the nearest probe may be on a diagonal" with scenarios {
+  with_tool(() => {
+    probes = "probe quiet 0.5 0.5 dead\nprobe along 3.5 0.5 20\nprobe across 2.5 2.5 30\n"
+    expect run_cells("floor 4 3\n{probes}", "29") == CommandResult {
+      stdout: """
+        column,row,x,y,temperature
+        0,0,0.500,0.500,30.000
+        0,1,0.500,1.500,29.234
+        1,2,1.500,2.500,29.063
+        2,2,2.500,2.500,30.000
+
+        """,
+      stderr: dead("quiet", "across"),
+    }
+  })
+}
+
+// The example hall, without its pillar or the probe at B4.
+const two_rows = """
+  floor 3.6 3.6
+  rack A1 0.6 0 0.6 1.2
+  rack A2 1.2 0 0.6 1.2
+  rack A3 1.8 0 0.6 1.2
+  rack A4 2.4 0 0.6 1.2
+  rack B1 0.6 2.4 0.6 1.2
+  rack B2 1.2 2.4 0.6 1.2
+  rack B3 1.8 2.4 0.6 1.2
+  rack B4 2.4 2.4 0.6 1.2
+  aisle cold1 0.6 1.2 2.4 1.2
+  probe A1-inlet 0.9 1.2 21.5
+  probe A4-inlet 2.7 1.2 28.4
+  probe B1-inlet 0.9 2.4 20.8
+
+  """
+
+test "a dead probe counts for the rack list" with scenarios {
+  with_tool(() => {
+    hall = "{two_rows}probe B4-inlet 2.7 2.4 dead\n"
+    expect run_racks(hall, "--cell 0.3 --threshold=27") == CommandResult {
+      stdout: """
+        rack,aisle,column,row,x,y,temperature
+        A4,cold1,9,4,2.850,1.350,28.406
+        B4,cold1,9,7,2.850,2.250,28.406
+        A3,cold1,7,4,2.250,1.350,27.359
+        B3,cold1,7,7,2.250,2.250,27.344
+
+        """,
+      stderr: dead("B4-inlet", "A4-inlet"),
+    }
+  })
+}
+
+test "a nearer probe outside the aisle neither lists a cool rack nor hides a hot one"
+    with scenarios {
+  with_tool(() => {
+    hall = "floor 4 3\naisle cold 0 0 4 1\nrack R 0 1 4 1\nprobe quiet 0.5 1 dead\n"
+    stderr = dead("quiet", "far")
+    expect run_racks("{hall}probe behind 0.5 2 38\nprobe far 3.5 1 20\n", "-c 1 -t 27")
+      == CommandResult { stdout: rack_heading, stderr }
+    expect run_racks("{hall}probe behind 0.5 2 18\nprobe far 3.5 1 30\n", "-c 1 -t 27")
+      == CommandResult { stdout: rack_heading + "R,cold,0,0,0.500,0.500,30.000\n", stderr }
+  })
+}
+
+test "a plan or an aisle whose probes are all dead is refused" with scenarios {
+  with_tool(() => {
+    write_file("grid", "the last grid")
+    hall = "floor 5 1\nprobe west 0.5 0.5 dead\n"
+    for aisle in ["", "aisle cold 0 0 2 1\n", "aisle empty 2 0 1 1\n"] {
+      expect run_cells("{hall}probe east 4.5 0.5 dead\n{aisle}", "25")
+        == failure(1, "all of the plan's probes are dead")
+    }
+
+    expect run_cells("{hall}probe east 4.5 0.5 20\naisle cold 0 0 2 1\n", "25")
+      == failure(1, "line 4: all of aisle cold's probes are dead, and none outside it may stand in")
+    expect read_file("grid") == "the last grid"
+  })
+}
+
+test "dead has to be in lower case, and a dead probe follows the usual rules" with scenarios {
+  with_tool(() => {
+    hall = "floor 5 1\nprobe west 0.5 0.5 30\n"
+    expect run_cells("{hall}probe east 4.5 0.5 Dead\n", "25") == failure(
+      1,
+      "line 3: a reading has to be a number from -65504 to 65504, or dead in lower case",
+    )
+    expect run_cells("{hall}probe west 4.5 0.5 dead\n", "25")
+      == failure(1, "line 3: there's already a probe named west, on line 2")
+    expect run_cells("{hall}probe east 0.6 0.5 dead\n", "25")
+      == failure(1, "probes west and east are both in the cell at column 0, row 0")
+    expect run_cells("{hall}probe east 5.001 0.5 dead\n", "25")
+      == failure(1, "line 3: this reaches past the edge of the floor")
+    expect run_cells("{hall}probe east 4.5 0.5 dead\nrack R 4 0 1 1\n", "25") == failure(
+      1,
+      "line 3: this probe is on blocked floor; put it in the aisle or on the rack's face",
+    )
+  })
+}
+
+test "a dead probe's line has both names in full, however long" with scenarios {
+  with_tool(() => {
+    (quiet, live) = ("q".repeat(2000), "l".repeat(2000))
+    expect run_cells("floor 2 1\nprobe {quiet} 0 0 dead\nprobe {live} 2 0 20\n", "25")
+      == CommandResult { stdout: alarm_heading, stderr: dead(quiet, live) }
   })
 }

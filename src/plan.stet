@@ -19,6 +19,7 @@ pub data Probe {
   // The square millimeter of open floor that it touches, which decides its cell and aisle.
   square: Point,
   reading: Reading,
+  stand_in: Text? = none,  // If it's dead, the name of the live probe whose reading it has.
 }
 
 pub type Plan {
@@ -37,15 +38,18 @@ pub type Plan {
   claim are_sound_aisles(@aisles, @probes)
 
 pub spec fn are_sound_aisles(aisles: [Zone], probes: [Probe]) -> Bool {
-  (every second in 0..aisles.size {
+  are_separate(aisles) and every aisle in aisles {
+    any probe in probes { aisle.area.covers(probe.square) }
+  }
+}
+
+pub spec fn are_separate(aisles: [Zone]) -> Bool {
+  every second in 0..aisles.size {
     every first in 0..second {
       aisles[first].name != aisles[second].name
         and not aisles[first].area.overlaps(aisles[second].area)
     }
-  })
-    and every aisle in aisles {
-      any probe in probes { aisle.area.covers(probe.square) }
-    }
+  }
 }
 
 pub fn Plan.new(

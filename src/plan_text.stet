@@ -4,10 +4,11 @@
 //   rack NAME X Y WIDTH DEPTH
 //   blocked NAME X Y WIDTH DEPTH    a pillar, a cooler or anything else that isn't a rack
 //   aisle NAME X Y WIDTH DEPTH      a cold aisle
-//   probe NAME X Y READING
+//   probe NAME X Y READING          the reading is a number, or the word dead
 import ./geometry { Extent, Offset, Point, Rectangle }
-import ./plan { Floor, Plan, Probe, Reading, Zone }
+import ./plan { Floor, Plan, Reading, Zone }
 import ./repeats
+import ./stand_ins { PlacedProbe }
 
 pub table Mistake | message: Str {
   unknown_line    | "expected floor, rack, blocked, aisle or probe"
@@ -18,7 +19,7 @@ pub table Mistake | message: Str {
   bad_probe       | "expected: probe NAME X Y READING"
   bad_length      | "a length has to be from 0 to 2147483.647 meters, with at most three decimals"
   zero_size       | "a width or a depth can't be 0"
-  bad_reading     | "a reading has to be a number from -65504 to 65504"
+  bad_reading     | "a reading has to be a number from -65504 to 65504, or dead in lower case"
   off_floor       | "this reaches past the edge of the floor"
   buried_probe    | "this probe is on blocked floor; put it in the aisle or on the rack's face"
 }
@@ -32,7 +33,9 @@ pub type Refused =
   | repeated_aisle(first: AisleLine, second: AisleLine)
   | overlapping_aisles(first: AisleLine, second: AisleLine)
   | empty_aisle(AisleLine)
+  | dead_aisle(AisleLine)
   | no_probes
+  | all_dead
   | cut_short
 
 Refused is Shown {
@@ -46,15 +49,17 @@ Refused is Shown {
       :overlapping_aisles(first, AisleLine { number, aisle }) =>
         "line {number}: aisle {aisle.name} overlaps {first.aisle.name}, on line {first.number}"
       :empty_aisle(AisleLine { number, aisle }) => "line {number}: aisle {aisle.name} has no probes"
+      :dead_aisle(AisleLine { number, aisle }) => "line {number}: all of aisle {aisle.name}'s probes are dead, and none outside it may stand in"
       :no_probes => "the plan has no probes"
+      :all_dead => "all of the plan's probes are dead"
       :cut_short =>
         "the plan seems to be cut short; if it's whole, add a line end after its last line"
     }
   }
 }
 
-// A probe that can't be placed until all of the racks are known.
-type ProbeLine { number: Int, name: Text, position: Point, reading: Reading }
+// A probe that can't be placed until all of the racks are known. A dead one has no reading.
+type ProbeLine { number: Int, name: Text, position: Point, reading: Reading? }
 
 type Draft {
   floor: Floor? = none,
@@ -90,9 +95,12 @@ pub fn parse(text: Str) -> Plan fails Refused {
   }
 
   probes = draft.probes.map(line => place(line, floor))
+  if not probes.is_empty() and not probes.any(probe => probe.is_live()) { fail :all_dead }
   check_aisles(draft.aisles, probes)
   if probes.is_empty() { fail :no_probes }
-  Plan(floor, draft.racks, draft.aisles.map(line => line.aisle), probes)
+
+  aisles = draft.aisles.map(line => line.aisle)
+  Plan(floor, draft.racks, aisles, stand_ins.fill_in(probes, aisles))
 }
 
 // The text doesn't stop in the middle of a line.
@@ -136,11 +144,12 @@ fn read_probe(number: Int, words: [Str], floor: Floor) -> ProbeLine fails Mistak
   [_, name, x, y, degrees] = words else fail :bad_probe
   position = Point { x: read_offset(x), y: read_offset(y) }
   if position.x > floor.width or position.y > floor.depth { fail :off_floor }
+  if degrees == "dead" { return ProbeLine { number, name, position, reading: none } }
   reading = read_reading(degrees) else fail :bad_reading
   ProbeLine { number, name, position, reading }
 }
 
-fn place(line: ProbeLine, floor: Floor) -> Probe fails Refused {
+fn place(line: ProbeLine, floor: Floor) -> PlacedProbe fails Refused {
   // A probe keeps the name, the position and the reading that its line gives.
   claim if succeeds {
     result.name == line.name
@@ -150,11 +159,14 @@ fn place(line: ProbeLine, floor: Floor) -> Probe fails Refused {
   }
 
   square = floor.open_square_at(line.position) else fail :at_line(line.number, :buried_probe)
-  Probe { name: line.name, position: line.position, square, reading: line.reading }
+  PlacedProbe { name: line.name, position: line.position, square, reading: line.reading }
 }
 
-fn check_aisles(lines: [AisleLine], probes: [Probe]) fails Refused {
-  claim succeeds == plan.are_sound_aisles(lines.map(line => line.aisle), probes)
+fn check_aisles(lines: [AisleLine], probes: [PlacedProbe]) fails Refused {
+  claim succeeds
+    == (plan.are_separate(lines.map(line => line.aisle)) and every line in lines {
+      any probe in probes { probe.is_live() and line.aisle.area.covers(probe.square) }
+    })
 
   if repeats.first_repeat(lines.map(line => line.aisle.name)) is some((first, second)) {
     fail :repeated_aisle(lines[first], lines[second])
@@ -168,7 +180,9 @@ fn check_aisles(lines: [AisleLine], probes: [Probe]) fails Refused {
   }
 
   for line in lines {
-    if not probes.any(probe => probe.is_in(line.aisle)) { fail :empty_aisle(line) }
+    if probes.any(probe => probe.is_in(line.aisle) and probe.is_live()) { continue }
+    if probes.any(probe => probe.is_in(line.aisle)) { fail :dead_aisle(line) }
+    fail :empty_aisle(line)
   }
 }
 

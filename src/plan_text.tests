@@ -1,3 +1,5 @@
+import ./plan { Probe }
+
 const sample = """
   # Hall 2
   floor 6 4.5

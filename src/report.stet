@@ -4,7 +4,7 @@ import half { F16 }
 import parallel
 import ./geometry { Layout, Meters }
 import ./grid { Grid }
-import ./plan { Plan, Zone }
+import ./plan { Plan, Probe, Zone }
 import ./racks { HotRack }
 import ./warming
 
@@ -30,6 +30,10 @@ pub fn write_racks<E>(plan: Plan, grid: Grid, listed: [HotRack], write: fn([u8])
     text.add(",{degrees(grid.cells[inlet.cell])}\n")
     write(text)
   }
+}
+
+pub fn dead_warning(probe: Probe, stand_in: Str) -> Text {
+  "probe {probe.name} is dead, and takes the reading of {stand_in}"
 }
 
 // It gives the rack's corner too, since racks may share a name.
