@@ -1,4 +1,5 @@
 // A plain model of a hall, for tests to compare the program with.
+import random
 import ./plan { Reading }
 
 pub data ModelArea { x: Int, y: Int, width: Int, depth: Int }
@@ -87,4 +88,34 @@ pub fn Model.probes_for(self, x: F64, y: F64) -> List<ModelProbe> {
 
 fn cells_before(length: F64, size: Int) -> Int {
   (length / F64(size)).floor().to_int() else panic("the floor is small")
+}
+
+// So few readings often tie, with each other and with the threshold.
+const readings: List<Reading> = [-0.0, 0.0, 20.0, 27.2, 27.21, 27.22, 31.0]
+
+fn random_area(edit rng: random.Rng, model: Model, longest: Int) -> ModelArea {
+  (x, y) = (rng.below(model.width), rng.below(model.depth))
+  width = rng.between(1, min(longest, model.width - x))
+  ModelArea { x, y, width, depth: rng.between(1, min(longest, model.depth - y)) }
+}
+
+// Returns a crowded hall of a few millimeters, without whatever would get it refused.
+pub fn random_hall(edit rng: random.Rng, size: Int) -> Model {
+  var model = Model { width: rng.between(4, 16), depth: rng.between(4, 16), racks: [], probes: [] }
+  for _ in 0..6 { model.racks.push(random_area(edit rng, model, 5)) }
+  model.blocked.push(random_area(edit rng, model, 5))
+  for _ in 0..rng.between(1, 12) {
+    reading = readings[rng.below(readings.size)]
+    probe = ModelProbe { x: rng.between(0, model.width), y: rng.between(0, model.depth), reading }
+    cell = model.cell_of(probe, size) else continue
+    if model.probes.all(other => model.cell_of(other, size) != cell) { model.probes.push(probe) }
+  }
+
+  for _ in 0..12 {
+    aisle = random_area(edit rng, model, 16)
+    if model.probes_in(aisle).is_empty() { continue }
+    if not model.aisles.any(other => other.meets(aisle)) { model.aisles.push(aisle) }
+  }
+
+  model
 }

@@ -1,9 +1,8 @@
 import half { F16 }
 import random
 import ./geometry { Extent }
-import ./halls { Model, ModelArea, ModelProbe }
+import ./halls { Model, ModelArea, random_hall }
 import ./heatmap
-import ./plan { Reading }
 import ./plan_text
 
 // Gives each hot rack as its name, aisle, column and row, and then those that are unchecked.
@@ -46,36 +45,6 @@ test "0 and -0 are equally hot" {
   aisles = "aisle a 0 0 1 1\naisle b 2 0 1 1\nprobe p 0 0 -0\nprobe q 2 0 0\n"
   racks = "rack R 1 0 1 1\nrack S 3 0 1 1\n"
   expect summary("floor 4 1\n{aisles}{racks}", -1.0) == "R a 0,0; S b 2,0"
-}
-
-// So few readings often tie, with each other and with the threshold.
-const readings: List<Reading> = [-0.0, 0.0, 20.0, 27.2, 27.21, 27.22, 31.0]
-
-fn random_area(edit rng: random.Rng, model: Model, longest: Int) -> ModelArea {
-  (x, y) = (rng.below(model.width), rng.below(model.depth))
-  width = rng.between(1, min(longest, model.width - x))
-  ModelArea { x, y, width, depth: rng.between(1, min(longest, model.depth - y)) }
-}
-
-// Returns a crowded hall of a few millimeters, without whatever would get it refused.
-fn random_hall(edit rng: random.Rng, size: Int) -> Model {
-  var model = Model { width: rng.between(4, 16), depth: rng.between(4, 16), racks: [], probes: [] }
-  for _ in 0..6 { model.racks.push(random_area(edit rng, model, 5)) }
-  model.blocked.push(random_area(edit rng, model, 5))
-  for _ in 0..rng.between(1, 12) {
-    reading = readings[rng.below(readings.size)]
-    probe = ModelProbe { x: rng.between(0, model.width), y: rng.between(0, model.depth), reading }
-    cell = model.cell_of(probe, size) else continue
-    if model.probes.all(other => model.cell_of(other, size) != cell) { model.probes.push(probe) }
-  }
-
-  for _ in 0..12 {
-    aisle = random_area(edit rng, model, 16)
-    if model.probes_in(aisle).is_empty() { continue }
-    if not model.aisles.any(other => other.meets(aisle)) { model.aisles.push(aisle) }
-  }
-
-  model
 }
 
 // Returns a cell's aisle if it's one of the rack's inlet cells.
