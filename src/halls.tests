@@ -3,7 +3,7 @@ import random
 import ./plan { Reading }
 
 pub data ModelArea { x: Int, y: Int, width: Int, depth: Int }
-pub data ModelProbe { x: Int, y: Int, reading: Reading }
+pub data ModelProbe { x: Int, y: Int, reading: Reading, is_dead: Bool = false }
 
 // The model takes each cell by itself, in F64, straight from the rules. It reaches the program only
 // as a plan's text, so the two share no code.
@@ -27,7 +27,8 @@ fn degrees(reading: F64) -> Text {
 pub fn Model.text(self) -> Text {
   var text = "floor {meters(@width)} {meters(@depth)}\n"
   for index, probe in @probes {
-    text.add("probe p{index} {meters(probe.x)} {meters(probe.y)} {degrees(probe.reading)}\n")
+    reading = if probe.is_dead { "dead" } else { degrees(probe.reading) }
+    text.add("probe p{index} {meters(probe.x)} {meters(probe.y)} {reading}\n")
   }
 
   for index, aisle in @aisles { text.add("aisle a{index} {aisle.text()}\n") }
@@ -84,6 +85,15 @@ pub fn Model.probes_in(self, aisle: ModelArea) -> List<ModelProbe> {
 pub fn Model.probes_for(self, x: F64, y: F64) -> List<ModelProbe> {
   aisle = @aisles.first_where(aisle => aisle.has(x, y)) else return @probes
   @probes_in(aisle)
+}
+
+// Returns the number of the probe whose reading a dead one takes.
+pub fn Model.stand_in_for(self, dead: ModelProbe) -> Int? {
+  (x, y) = try @nudge(dead)
+  live = @probes_for(x, y).filter(probe => not probe.is_dead)
+  by_distance =
+    live.sorted_by(probe => F64((probe.x - dead.x).pow(2) + (probe.y - dead.y).pow(2)).sqrt())
+  @probes.find(try by_distance.first())
 }
 
 fn cells_before(length: F64, size: Int) -> Int {

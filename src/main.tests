@@ -563,7 +563,7 @@ test "a plan or an aisle whose probes are all dead is refused" with scenarios {
     }
 
     expect run_cells("{hall}probe east 4.5 0.5 20\naisle cold 0 0 2 1\n", "25")
-      == failure(1, "line 4: all of aisle cold's probes are dead, and none outside it may stand in")
+      == failure(1, "line 4: aisle cold has only dead probes, and none outside it may stand in")
     expect read_file("grid") == "the last grid"
   })
 }

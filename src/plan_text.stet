@@ -49,7 +49,8 @@ Refused is Shown {
       :overlapping_aisles(first, AisleLine { number, aisle }) =>
         "line {number}: aisle {aisle.name} overlaps {first.aisle.name}, on line {first.number}"
       :empty_aisle(AisleLine { number, aisle }) => "line {number}: aisle {aisle.name} has no probes"
-      :dead_aisle(AisleLine { number, aisle }) => "line {number}: all of aisle {aisle.name}'s probes are dead, and none outside it may stand in"
+      :dead_aisle(AisleLine { number, aisle }) =>
+        "line {number}: aisle {aisle.name} has only dead probes, and none outside it may stand in"
       :no_probes => "the plan has no probes"
       :all_dead => "all of the plan's probes are dead"
       :cut_short =>

@@ -1,4 +1,9 @@
-import ./geometry { Rectangle, max_length }
+import random
+import ./geometry { Extent, Rectangle, max_length }
+import ./halls { Model, random_hall }
+import ./heatmap
+import ./plan_text
+import ./racks
 
 fn live(x: Int, y: Int) -> PlacedProbe { PlacedProbe { ..dead(x, y), reading: 20.0 } }
 
@@ -37,4 +42,55 @@ test "a probe in an aisle looks only there, and one in no aisle looks everywhere
   expect find_stand_in(dead(9, 1), [live(10, 1), live(0, 0)], aisles) == 1
   expect find_stand_in(dead(9, 1), [live(10, 1)], aisles) is none
   expect find_stand_in(dead(10, 1), [live(20, 1), live(9, 1)], aisles) == 1
+}
+
+fn with_dead_probes(edit rng: random.Rng, take model: Model) -> Model {
+  for edit probe in model.probes { probe.is_dead = rng.below(4) == 0 }
+  model
+}
+
+// Returns how many dead probes took a reading, or none if the plan was refused.
+fn check_against(model: Model, size: Extent) -> Int? {
+  if model.probes.all(probe => probe.is_dead) {
+    expect plan_text.parse(model.text()) fails :all_dead
+    return none
+  }
+
+  if model.aisles.any(aisle => model.probes_in(aisle).all(probe => probe.is_dead)) {
+    expect plan_text.parse(model.text()) fails :dead_aisle(_)
+    return none
+  }
+
+  plan = plan_text.parse(model.text())
+  var written_in = model
+  for index, probe in model.probes {
+    stand_in = if probe.is_dead { model.stand_in_for(probe) } else { none }
+    expect plan.probes[index].stand_in == stand_in.map(number => "p{number}")
+    written_in.probes[index].reading = model.probes[stand_in else index].reading
+    written_in.probes[index].is_dead = false
+  }
+
+  // It's just as if someone had written those readings into the plan.
+  plain = plan_text.parse(written_in.text())
+  grid = heatmap.fill(plan, size)
+  expect grid == heatmap.fill(plain, size)
+  expect racks.survey(plan, grid, 27.2) == racks.survey(plain, grid, 27.2)
+  model.probes.count(probe => probe.is_dead)
+}
+
+test "matches a plain model on crowded halls" {
+  var rng = random.new(1), replaced = 0, refused = 0
+  for _ in 0..1000 {
+    size = Extent(rng.between(1, 4))
+    hall = random_hall(edit rng, size)
+    if hall.probes.is_empty() { continue }
+
+    match check_against(with_dead_probes(edit rng, hall), size) {
+      some(count) => replaced += count
+      none => refused += 1
+    }
+  }
+
+  // The halls do have both outcomes.
+  expect replaced > 300 and refused > 100
 }
