@@ -45,6 +45,12 @@ pub fn ModelArea.has(self, x: F64, y: F64) -> Bool {
   F64(@x) <= x < F64(@x + @width) and F64(@y) <= y < F64(@y + @depth)
 }
 
+pub fn ModelArea.has_on_edge(self, probe: ModelProbe) -> Bool {
+  (right, far) = (@x + @width, @y + @depth)
+  ([@x, right].has(probe.x) and @y <= probe.y <= far)
+    or ([@y, far].has(probe.y) and @x <= probe.x <= right)
+}
+
 pub fn ModelArea.meets(self, other: ModelArea) -> Bool {
   for y in @y..@y + @depth {
     for x in @x..@x + @width {

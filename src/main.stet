@@ -122,6 +122,7 @@ fn list_racks(plan: Plan, filled: Grid, threshold: F64) {
   survey = racks.survey(plan, filled, threshold)
 
   // These come first, since the run ends early if the list's reader stops, as `head` does.
+  for probe in racks.stray_probes(plan) { warn(report.stray_warning(probe)) }
   for rack in survey.unchecked { warn(report.unchecked_warning(plan.racks[rack])) }
 
   io.with_stdout(write => report.write_racks(plan, filled, survey.hot, write))

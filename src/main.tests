@@ -595,3 +595,54 @@ test "a dead probe's line has both names in full, however long" with scenarios {
       == CommandResult { stdout: alarm_heading, stderr: dead(quiet, live) }
   })
 }
+
+fn stray(probe: Str) -> Text {
+  "heatmap: probe {probe} is on an aisle's edge but in no aisle, so the rack list doesn't use it\n"
+}
+
+test "--racks names a probe at a row's end, and a plain fill doesn't" with scenarios {
+  with_tool(() => {
+    hall = "{two_rows}probe B4-inlet 2.7 2.4 24.1\nprobe row-end 3 2.4 35\n"
+    expect run_racks(hall, "--cell 0.3 --threshold=27") == CommandResult {
+      stdout: rack_heading + "A4,cold1,9,4,2.850,1.350,28.406\n",
+      stderr: stray("row-end"),
+    }
+
+    expect run_command("fill hall --cell 0.3 --threshold=35 --out grid")
+      == CommandResult { stdout: alarm_heading }
+  })
+}
+
+test "a probe isn't named if it's in the next aisle, or just past the edge" with scenarios {
+  with_tool(() => {
+    aisles = "aisle west 0 0 2 2\naisle east 2 0 2 2\n"
+    probes = "probe a 0 0 20\nprobe between 2 1 20\nprobe past 4.001 1 35\n"
+    expect run_racks("floor 5 3\n{aisles}{probes}", "--cell 1 --threshold=27")
+      == CommandResult { stdout: rack_heading }
+  })
+}
+
+test "dead probes, stray probes and unchecked racks are each named in the plan's order"
+    with scenarios {
+  hall = """
+    floor 5 3
+    rack spare 4 2 1 1
+    aisle cold 0 0 3 1
+    probe z-stray 3 0.5 35
+    probe y-both 3 1 dead
+    probe x-quiet 2.9 0.5 dead
+    probe live 0.5 0.5 20
+
+    """
+
+  with_tool(() => {
+    expect run_racks(hall, "--cell 1 --threshold=27") == CommandResult {
+      stdout: rack_heading,
+      stderr: dead("y-both", "z-stray")
+        + dead("x-quiet", "live")
+        + stray("z-stray")
+        + stray("y-both")
+        + unchecked("spare at 4.000 2.000"),
+    }
+  })
+}

@@ -76,6 +76,16 @@ pub fn survey(plan: Plan, grid: Grid, threshold: F64) -> Survey {
   Survey { hot, unchecked }
 }
 
+// Returns the probes that look as if they count for an aisle, but don't.
+pub fn stray_probes(plan: Plan) -> List<Probe> {
+  plan.probes.filter(probe => is_stray(plan, probe))
+}
+
+fn is_stray(plan: Plan, probe: Probe) -> Bool {
+  plan.aisle_at(probe.square) is none
+    and plan.aisles.any(aisle => aisle.area.reaches(probe.position))
+}
+
 // It's a cell of that aisle, and either it's open and beside the rack, or its probe is on the rack.
 pub spec fn is_inlet(plan: Plan, layout: Layout, rack: Rectangle, inlet: Inlet) -> Bool {
   inlet.cell < layout.cell_count()

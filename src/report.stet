@@ -36,6 +36,10 @@ pub fn dead_warning(probe: Probe, stand_in: Str) -> Text {
   "probe {probe.name} is dead, and takes the reading of {stand_in}"
 }
 
+pub fn stray_warning(probe: Probe) -> Text {
+  "probe {probe.name} is on an aisle's edge but in no aisle, so the rack list doesn't use it"
+}
+
 // It gives the rack's corner too, since racks may share a name.
 pub fn unchecked_warning(rack: Zone) -> Text {
   corner = "{Meters.units(rack.area.x)} {Meters.units(rack.area.y)}"
