@@ -17,8 +17,14 @@ pub data Point { x: Int, y: Int }
 
 // It's exact, so equal distances tie. Between opposite corners of the largest floor, it just fits.
 pub fn Point.squared_distance_to(self, other: Point) -> Int {
+  claim result == squared_gap(self, other)
+
   (across, down) = (@x - other.x, @y - other.y)
   across * across + down * down
+}
+
+pub spec fn squared_gap(a: Point, b: Point) -> Int {
+  (a.x - b.x) * (a.x - b.x) + (a.y - b.y) * (a.y - b.y)
 }
 
 pub data Rectangle { x: Offset, y: Offset, width: Extent, depth: Extent }

@@ -3,6 +3,7 @@
 import half { F16 }
 import ./geometry { Extent, Point, Rectangle }
 import ./repeats
+import ./stand_ins
 
 // A temperature that a half float can hold.
 pub type Reading = F64 where -65_504.0 <= it <= 65_504.0
@@ -36,6 +37,8 @@ pub type Plan {
   claim every rack in @racks { @floor.obstacles.has(rack.area) }
   // No two aisles overlap or have one name, and each has a probe.
   claim are_sound_aisles(@aisles, @probes)
+  // Each dead probe has the reading of the nearest live one, within its aisle if it's in one.
+  claim stand_ins.are_filled_in(@probes, @aisles)
 
 pub spec fn are_sound_aisles(aisles: [Zone], probes: [Probe]) -> Bool {
   are_separate(aisles) and every aisle in aisles {
@@ -62,6 +65,7 @@ pub fn Plan.new(
   proved require repeats.are_distinct(probes.map(probe => probe.name))
   proved require every rack in racks { floor.obstacles.has(rack.area) }
   proved require are_sound_aisles(aisles, probes)
+  proved require stand_ins.are_filled_in(probes, aisles)
   claim result.floor == floor and identical(result.probes, probes)
   claim result.racks == racks and result.aisles == aisles
 

@@ -78,7 +78,15 @@ pub fn survey(plan: Plan, grid: Grid, threshold: F64) -> Survey {
 
 // Returns the probes that look as if they count for an aisle, but don't.
 pub fn stray_probes(plan: Plan) -> List<Probe> {
+  // They're exactly those that are on an aisle's edge but in no aisle, in the plan's order.
+  claim identical(result, plan.probes.filter(probe => is_on_edge_only(plan, probe)))
+
   plan.probes.filter(probe => is_stray(plan, probe))
+}
+
+spec fn is_on_edge_only(plan: Plan, probe: Probe) -> Bool {
+  (any aisle in plan.aisles { is_on_edge(probe.position, aisle.area) })
+    and every aisle in plan.aisles { not aisle.area.covers(probe.square) }
 }
 
 fn is_stray(plan: Plan, probe: Probe) -> Bool {
@@ -97,10 +105,10 @@ pub spec fn is_inlet(plan: Plan, layout: Layout, rack: Rectangle, inlet: Inlet) 
       })
 }
 
-spec fn is_on_edge(position: Point, rack: Rectangle) -> Bool {
-  (across, down) = (position.x - rack.x, position.y - rack.y)
-  ((across == 0 or across == rack.width) and 0 <= down <= rack.depth)
-    or ((down == 0 or down == rack.depth) and 0 <= across <= rack.width)
+spec fn is_on_edge(position: Point, area: Rectangle) -> Bool {
+  (across, down) = (position.x - area.x, position.y - area.y)
+  ((across == 0 or across == area.width) and 0 <= down <= area.depth)
+    or ((down == 0 or down == area.depth) and 0 <= across <= area.width)
 }
 
 spec fn is_hot(plan: Plan, grid: Grid, threshold: F64, listed: HotRack) -> Bool {
