@@ -6,6 +6,7 @@ import ./geometry { Extent, Layout, Point, Rectangle, centers_before }
 import ./grid { Grid, no_value }
 import ./plan { Floor, Plan, Probe, Zone }
 import ./repeats
+import ./stand_ins { as_written }
 import ./weighting { Field }
 
 // A slip in the cell size could otherwise ask for all of the machine's memory.

@@ -65,6 +65,14 @@ fn fill(plan_path: Path, options: FillOptions) {
     path == options.out.path() and io.is_same_file(plan_path, path) returned false
   }
 
+  // No grid is saved until the plan's dead probes have been named.
+  claim before io.save(_, _, _) {
+    any io.read_text(path, _) returned contents {
+      path == plan_path
+        and any name_dead_probes(named) returned _ { identical(named, plan_text.parse(contents)) }
+    }
+  }
+
   // The alarms are those of the grid that was saved, at the threshold that was given.
   claim before report.write_alarms(shown, alarmed, _) {
     alarmed == alarms.cells_above(shown, options.threshold)

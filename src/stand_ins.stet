@@ -1,6 +1,10 @@
 // Finds the live probe that stands in for a dead one.
-import ./geometry { Point, squared_gap }
-import ./plan { Probe, Reading, Zone, are_separate }
+part proofs/stand_ins
+
+import half { F16 }
+import ./geometry { Extent, Point, squared_gap }
+import ./heatmap
+import ./plan { Plan, Probe, Reading, Zone, are_separate }
 
 // A probe that has its place on the floor, but has no reading if it's dead.
 pub data PlacedProbe { name: Text, position: Point, square: Point, reading: Reading? }

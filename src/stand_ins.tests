@@ -1,7 +1,6 @@
 import random
-import ./geometry { Extent, Rectangle, max_length }
+import ./geometry { Rectangle, max_length }
 import ./halls { Model, random_hall }
-import ./heatmap
 import ./plan_text
 import ./racks
 

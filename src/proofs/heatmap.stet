@@ -15,9 +15,10 @@ pub proof fn keeps_aisle_in_range(plan: Plan, aisle: Zone, cell_size: Extent, at
 }
 
 // An aisle's cells are the same whatever the probes outside it read, and wherever they stand.
+// That holds with dead probes too, since `as_written` leaves out the readings that they took.
 pub proof fn ignores_outside_readings(a: Plan, b: Plan, aisle: Zone, cell_size: Extent, at: Size) {
   require a.floor == b.floor, a.aisles.has(aisle), b.aisles.has(aisle)
-  require identical(a.probes_in(aisle), b.probes_in(aisle))
+  require identical(a.probes_in(aisle).map(as_written), b.probes_in(aisle).map(as_written))
 
   claim if fill(a, cell_size) returns first
       and fill(b, cell_size) returns second
@@ -27,6 +28,7 @@ pub proof fn ignores_outside_readings(a: Plan, b: Plan, aisle: Zone, cell_size: 
     first.cells[at] == second.cells[at]
   }
 
+  stand_ins.takes_nothing_from_outside(a, b, aisle)
   comes_from_aisle(a, aisle, cell_size, at)
   comes_from_aisle(b, aisle, cell_size, at)
 }

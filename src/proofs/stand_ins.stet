@@ -1,0 +1,111 @@
+// What follows from the rule for stand-ins.
+part of stand_ins
+
+// A dead probe's cell holds the rounded reading of the live probe that it names, and that one is in
+// its aisle, if it has one.
+pub proof fn shows_live_reading(plan: Plan, cell_size: Extent, dead: Size) {
+  require dead < plan.probes.size, plan.probes[dead].stand_in is not none
+
+  claim if heatmap.fill(plan, cell_size) returns filled {
+    any live in plan.probes {
+      live.stand_in is none
+        and plan.probes[dead].stand_in == live.name
+        and filled.cells[filled.layout.cell_at(plan.probes[dead].square)]
+          == F16.from_f64(live.reading)
+        and every aisle in plan.aisles {
+          if aisle.area.covers(plan.probes[dead].square) { aisle.area.covers(live.square) }
+        }
+    }
+  }
+}
+
+// What the plan says of an aisle's own probes decides the readings that its dead ones take.
+pub proof fn takes_nothing_from_outside(a: Plan, b: Plan, aisle: Zone) {
+  require a.aisles.has(aisle), b.aisles.has(aisle)
+  require identical(a.probes_in(aisle).map(as_written), b.probes_in(aisle).map(as_written))
+
+  claim identical(a.probes_in(aisle), b.probes_in(aisle))
+
+  fills_in_aisle_alone(a, aisle)
+  fills_in_aisle_alone(b, aisle)
+  fills_in_one_way(a.probes_in(aisle), b.probes_in(aisle))
+}
+
+// An aisle's probes follow the rule as if there were no others.
+proof fn fills_in_aisle_alone(plan: Plan, aisle: Zone) {
+  require plan.aisles.has(aisle)
+
+  claim are_filled_in(plan.probes_in(aisle), [])
+
+  own = plan.probes_in(aisle)
+  prove every probe in own {
+    every index, other in plan.probes {
+      if is_stand_in(index, as_written(probe), plan.probes.map(as_written), plan.aisles) {
+        any at, same in own {
+          identical(same, other) and is_stand_in(at, as_written(probe), own.map(as_written), [])
+        }
+      }
+    }
+  } by {
+    stands_in_within_aisle(plan, aisle, as_written(probe), index)
+  }
+}
+
+proof fn stands_in_within_aisle(plan: Plan, aisle: Zone, dead: PlacedProbe, index: Size) {
+  require plan.aisles.has(aisle), aisle.area.covers(dead.square)
+
+  claim if is_stand_in(index, dead, plan.probes.map(as_written), plan.aisles) {
+    any at, same in plan.probes_in(aisle) {
+      identical(same, plan.probes[index])
+        and is_stand_in(at, dead, plan.probes_in(aisle).map(as_written), [])
+    }
+  }
+
+  if is_stand_in(index, dead, plan.probes.map(as_written), plan.aisles) {
+    own = plan.probes_in(aisle)
+    earlier = plan.probes[..index].filter(probe => aisle.area.covers(probe.square))
+    later = plan.probes[index..].filter(probe => aisle.area.covers(probe.square))
+    filter_join(
+      plan.probes[..index],
+      plan.probes[index..],
+      probe => aisle.area.covers(probe.square),
+    )
+    prove identical(plan.probes, plan.probes[..index] + plan.probes[index..])
+    prove identical(own, earlier + later)
+    prove later.size > 0 and identical(later[0], plan.probes[index])
+
+    // Aisles don't overlap, so the dead probe is in no other.
+    home = plan.aisle_at(dead.square)
+    prove home is some(number) and plan.aisles[number] == aisle
+    prove every other in plan.aisles {
+      if other.area.covers(dead.square) { other == aisle }
+    }
+
+    least = squared_gap(plan.probes[index].position, dead.position)
+    prove every at, probe in plan.probes {
+      if probe.stand_in is none and aisle.area.covers(probe.square) {
+        may_stand_in(plan.probes.map(as_written)[at], dead, plan.aisles)
+      }
+    }
+
+    prove every probe in earlier {
+      probe.stand_in is not none or least < squared_gap(probe.position, dead.position)
+    }
+
+    prove every probe in later {
+      probe.stand_in is not none or least <= squared_gap(probe.position, dead.position)
+    }
+
+    prove is_stand_in(earlier.size, dead, own.map(as_written), [])
+  }
+}
+
+proof fn fills_in_one_way(a: [Probe], b: [Probe]) {
+  require are_filled_in(a, []), are_filled_in(b, [])
+  require identical(a.map(as_written), b.map(as_written))
+
+  claim identical(a, b)
+
+  prove every at in 0..a.size { identical(as_written(a[at]), as_written(b[at])) }
+  prove every at in 0..a.size { identical(a[at], b[at]) }
+}
