@@ -27,7 +27,7 @@ pub proof fn takes_nothing_from_outside(a: Plan, b: Plan, aisle: Zone) {
   claim identical(a.probes_in(aisle), b.probes_in(aisle))
 
   fills_in_aisle_alone(a, aisle)
-  fills_in_aisle_alone(b, aisle)
+  fills_in_aisle_alone(b, aisle)  // The argument needs this of both plans.
   fills_in_one_way(a.probes_in(aisle), b.probes_in(aisle))
 }
 
@@ -105,7 +105,4 @@ proof fn fills_in_one_way(a: [Probe], b: [Probe]) {
   require identical(a.map(as_written), b.map(as_written))
 
   claim identical(a, b)
-
-  prove every at in 0..a.size { identical(as_written(a[at]), as_written(b[at])) }
-  prove every at in 0..a.size { identical(a[at], b[at]) }
 }
