@@ -50,6 +50,20 @@ Each line gives a rack's hottest inlet cell, and the hottest rack comes first.
     B3,cold1,7,7,2.250,2.250,24.203
     B4,cold1,8,7,2.550,2.250,24.188
 
+If a probe stops reporting, keep its line and write `dead` for its reading:
+
+    sed 's/24.1$/dead/' examples/morning.plan > tmp/dead.plan
+    tmp/heatmap fill tmp/dead.plan --cell 0.3 --threshold 27 --out tmp/dead.grid --racks
+
+Its line is now `probe B4-inlet 2.7 2.4 dead`. A neighbor stands in, and standard error says which, before the list:
+
+    heatmap: probe B4-inlet is dead, and takes the reading of A4-inlet
+    rack,aisle,column,row,x,y,temperature
+    A4,cold1,9,4,2.850,1.350,28.406
+    B4,cold1,9,7,2.850,2.250,28.406
+    A3,cold1,7,4,2.250,1.350,27.359
+    B3,cold1,7,7,2.250,2.250,27.344
+
 To see which cells warmed by more than 2 degrees, once one probe reads higher:
 
     sed 's/24.1$/26.5/' examples/morning.plan > tmp/noon.plan
@@ -65,7 +79,7 @@ That prints the lines below. Without `--rise`, it lists every cell that warmed a
 
 `fill` refuses a grid of more than 100,000,000 cells, blocked ones included, so use a larger cell for a larger floor. `compare` still opens larger grids that were saved earlier.
 
-The exit code is 0 whether or not anything is listed, and even if a rack is unchecked. It's 1 if a plan or a grid is refused, if `--racks` is given for a plan with no aisles, or if `--out` leads to the plan or to where the list goes. It's 2 for any other wrong command line, or a file that can't be read or written.
+The exit code is 0 whether or not anything is listed, and even if a probe is dead or unused, or a rack is unchecked. It's 1 if a plan or a grid is refused, if `--racks` is given for a plan with no aisles, or if `--out` leads to the plan or to where the list goes. It's 2 for any other wrong command line, or a file that can't be read or written.
 
 ## The floor plan
 
@@ -76,6 +90,7 @@ A plan is a UTF-8 text file such as [examples/morning.plan](examples/morning.pla
     blocked NAME X Y WIDTH DEPTH    # a pillar, a cooler or the like
     aisle NAME X Y WIDTH DEPTH      # a cold aisle
     probe NAME X Y READING          # in the aisle, or on a rack's face
+    probe NAME X Y dead             # one that has stopped reporting
 
 Every line has to end with LF, CR LF or a lone CR. A plan whose last line doesn't is refused as cut short, even if that line is only spaces or a comment. A plan is also refused if two probes have the same name, as when one was moved and its old line was left in.
 
@@ -83,9 +98,15 @@ A cell is blocked if it has no probe, and its center is under a `rack` or `block
 
 ### Aisles
 
-An aisle may overlap racks and blocked areas, and never changes which cells are blocked. Aisles may touch. A plan is refused if two of them overlap or have one name, or if one has no probe.
+An aisle may overlap racks and blocked areas, and never changes which cells are blocked. Aisles may touch. A plan is refused if two of them overlap or have one name, or if one has no live probe.
 
 A probe belongs to the aisle that it stands in. On an aisle's edge it takes the side of higher X and Y, unless a rack or a wall is there. So a probe on a rack's face is in the aisle that it faces. A cell with a probe is in that probe's aisle, or in none if the probe is in none. Any other cell with a value is in the aisle that has its center, and a center on an edge goes by its side of higher X and Y.
+
+### Dead probes
+
+A dead probe takes the reading of the nearest live probe, in a straight line between their positions. Of equally near ones, it takes the first in the plan. It then counts as any other probe, for its cell, the weighting and the rack list. Standard error names each dead probe and its stand-in, with or without `--racks`.
+
+A dead probe in an aisle looks only in that aisle, even if a probe outside is nearer, since no outside reading may change an aisle's cells. One that's in no aisle looks everywhere. A plan is refused if all of its probes are dead, or all of one aisle's.
 
 ## The rack list
 
@@ -99,6 +120,10 @@ A rack is listed if its hottest inlet cell is above the threshold, judged as for
 A rack has no inlet cell if it faces no aisle, or if the cells are too coarse. It isn't known to be cool, so standard error names it:
 
     heatmap: rack spare at 3.000 2.000 is unchecked: it faces no aisle, or the cells are too coarse
+
+A probe can be on an aisle's edge and yet in no aisle, as at the end of a row: 3.0 2.4 in the example hall is one such place. With `--racks`, standard error names each of those. Moving it a millimeter along the rack's face puts that one in the aisle.
+
+    heatmap: probe row-end is on an aisle's edge but in no aisle, so the rack list doesn't use it
 
 ## The grid file
 
@@ -116,10 +141,11 @@ Every number is little-endian.
 
 For every plan, once its lines have been read as numbers:
 
-- No grid is made from a plan that has two probes with one name, an aisle with no probe, or two aisles that overlap or have one name.
+- No grid is made from a plan that has two probes with one name, no live probe, an aisle with no live probe, or two aisles that overlap or have one name.
+- A live probe keeps its own reading. A dead one gets the reading of the nearest live probe, within its aisle if it's in one, and the first of equals. Its cell holds that reading, rounded, and the stand-in's name that's kept for the message is that probe's.
 - Every filled cell lies between the lowest and highest readings, each rounded to half precision. The code ensures that by limiting each mean to that range.
 - An aisle's cells lie between that aisle's own lowest and highest rounded readings, in the same way.
-- No reading from outside an aisle changes its cells: if two plans have the same floor and the same probes in an aisle, each cell that's in the aisle in both has the same value in both.
+- No reading from outside an aisle changes its cells: if two plans have the same floor and the same probes in an aisle, each cell that's in the aisle in both has the same value in both. That goes by the probes as they're written, so it covers the readings that dead ones take.
 - A probe's cell has the probe's position inside it or on its edge. On a line between cells, it's on a side where open floor touches the probe, chosen as [NOTES.md](NOTES.md) says.
 - That cell holds exactly the probe's reading, rounded to half precision.
 - A plan that puts two probes in one cell is refused. The only other refusal, once the probes are placed, is of a grid of more than 100,000,000 cells, and every such grid is refused.
@@ -128,6 +154,7 @@ For every plan, once its lines have been read as numbers:
 - No cell is chosen for the alarm list unless some probe reads above the threshold, with both rounded to half precision. That's for a threshold within ±65,504.
 - The racks chosen for the rack list are exactly those with an inlet cell above the threshold. Each is chosen once, in the order given above, with its hottest inlet cell and that cell's aisle. The racks found to be unchecked are exactly those with no inlet cell.
 - If an aisle's probe is on a rack's edge and reads above the threshold, that rack is chosen. No rack is chosen for an aisle in which no probe reads above the threshold. Both go by rounded values, for a threshold within ±65,504.
+- The probes found to be unused are exactly those on an aisle's edge, corners included, but in no aisle, in the plan's order.
 
 For every grid:
 
@@ -149,11 +176,12 @@ These proofs stop where the chosen cells and racks are turned into text. Apart f
 ## What's only tested
 
 - That the values between probes are the weighted means. They're compared with a plain model on generated plans, and with a Python reference on a hall of 3,840 probes and on one with aisles. The sums are in single precision, so a mean that's almost halfway between two half floats may round either way. That error grows with the number of probes: with 83,500 of them, a cell was 0.014 degrees off, where rounding alone gives at most 0.008.
-- Reading the plan's text: that each line becomes the right rack, blocked area, aisle or probe, and which plans are refused there, as for a probe inside a rack. The plain model gives the program its plans as text, and places the probes by itself.
+- Reading the plan's text: that each line becomes the right rack, blocked area, aisle or probe, live or dead, and which plans are refused there, as for a probe inside a rack. The plain model gives the program its plans as text, and places the probes by itself.
 - That rounding never puts a lower reading above a higher threshold. It's tried on both sides of every step between two half floats.
 - That a grid file is refused if a cell holds an infinity or another NaN. All 65,536 patterns are tried.
-- The command line and the exit codes, that a run does save and print, the text of the lists, and that each unchecked rack is named on standard error.
+- The command line and the exit codes, that a run does save and print, the text of the lists, and that standard error names each dead probe and its stand-in, each unused probe and each unchecked rack, before the list.
 - That a plan with no aisles gives the same grid and list as it did before there were aisles. The earlier tests still pass, and the two versions were compared once, by hand, on random plans.
+- That a plan with no dead probe gives the same grid, list and exit code as it did before probes could be dead. That was checked in the same two ways.
 - That `compare` opens grids of more than 100,000,000 cells.
 - That the grid and the list never land in the same file or pipe.
 - That a crash, a failing disk or a second run leaves a whole grid file, either the old or the new.
@@ -164,7 +192,8 @@ Array bounds, overflow and the conditions on types, such as that a rack is withi
 
 - A plan that's cut exactly between two lines looks whole, so it's used without the lines that are missing. A script can avoid that by writing the plan under another name, and then renaming it.
 - A reading that's barely higher than the threshold may round to the same value, and go unlisted. At a threshold of 27.2, 27.22 is listed and 27.21 isn't. Half floats are 0.016 apart from 16 to 32, 0.031 from there to 64, and 0.063 from there to 128.
-- A probe that's in no aisle never affects the rack list, even if it's on a rack's edge. That can include one at the very corner of a rack, where an aisle ends.
+- A probe that's in no aisle never affects the rack list, even if it's on a rack's edge. It's only named if it's on an aisle's edge.
+- A dead probe's rack may be hotter than its stand-in says. Only standard error shows that a reading was borrowed: the grid file and the lists don't, so `compare` can show a rise that's just a probe dying or coming back.
 - The grid file doesn't say which floor it's of. So two different halls will be compared, if their grids have the same columns, rows and cell size.
 - The grid file has no checksum, so damage that turns one temperature into another goes unnoticed.
 
@@ -172,4 +201,6 @@ Array bounds, overflow and the conditions on types, such as that a rack is withi
 
 Time grows with the number of open cells times the number of probes. On four cores, a 100 by 60 m hall with 480 probes takes 0.4 s in 2 cm cells (15 million). The largest grid, a 100 by 100 m hall in 1 cm cells with as many probes, takes 2.4 s and 0.4 GiB, or 4.4 s and 0.6 GiB if every open cell is listed. Comparing two of those takes 3.7 s and 0.8 GiB if every open cell warmed.
 
-Aisles and `--racks` add little in a real hall: the largest grid, with 21 aisles and 6,560 racks, takes about 3 s and 0.4 GiB. But the time also grows with the number of aisles times the number of racks and probes, so 40,000 of each take 34 s.
+Aisles and `--racks` add little in a real hall: the largest grid, with 21 aisles and 6,560 racks, takes about 3 s and 0.4 GiB. But the time also grows with the number of aisles times the number of racks and probes, so 40,000 of each take about 30 s.
+
+Dead probes add little too, but each is compared with every probe, so 45,000 dead among 90,000 take 14 s.
