@@ -139,22 +139,31 @@ Every number is little-endian.
 
 ## What's proved
 
-For every plan, once its lines have been read as numbers:
+These hold for every plan, once its lines have been read as numbers. "Rounded" means rounded to half precision.
+
+The plan and its probes:
 
 - No grid is made from a plan that has two probes with one name, no live probe, an aisle with no live probe, or two aisles that overlap or have one name.
-- A live probe keeps its own reading. A dead one gets the reading of the nearest live probe, within its aisle if it's in one, and the first of equals. Its cell holds that reading, rounded, and the stand-in's name that's kept for the message is that probe's.
-- Every filled cell lies between the lowest and highest readings, each rounded to half precision. The code ensures that by limiting each mean to that range.
-- An aisle's cells lie between that aisle's own lowest and highest rounded readings, in the same way.
-- No reading from outside an aisle changes its cells: if two plans have the same floor and the same probes in an aisle, each cell that's in the aisle in both has the same value in both. That goes by the probes as they're written, so it covers the readings that dead ones take.
-- A probe's cell has the probe's position inside it or on its edge. On a line between cells, it's on a side where open floor touches the probe, chosen as [NOTES.md](NOTES.md) says.
-- That cell holds exactly the probe's reading, rounded to half precision.
-- A plan that puts two probes in one cell is refused. The only other refusal, once the probes are placed, is of a grid of more than 100,000,000 cells, and every such grid is refused.
-- A cell holds the one no-value pattern exactly when it has no probe, and its center is under a rack or a blocked area, or on or past the floor's edge.
-- The grid's bytes are accepted again, and give the same grid.
-- No cell is chosen for the alarm list unless some probe reads above the threshold, with both rounded to half precision. That's for a threshold within ±65,504.
-- The racks chosen for the rack list are exactly those with an inlet cell above the threshold. Each is chosen once, in the order given above, with its hottest inlet cell and that cell's aisle. The racks found to be unchecked are exactly those with no inlet cell.
-- If an aisle's probe is on a rack's edge and reads above the threshold, that rack is chosen. No rack is chosen for an aisle in which no probe reads above the threshold. Both go by rounded values, for a threshold within ±65,504.
-- The probes found to be unused are exactly those on an aisle's edge, corners included, but in no aisle, in the plan's order.
+- A plan that puts two probes in one cell is refused, and so is a grid of more than 100,000,000 cells. That a good plan is accepted is proved for those two checks, and only tested for the plan as a whole.
+- A live probe keeps its own reading. A dead one takes the reading of the nearest live probe, or the first in the plan if several are as near. One in an aisle looks only in that aisle. The stand-in that's named is the one whose reading it took.
+
+The cells:
+
+- A probe's cell has the probe inside it or on its edge. On a line between cells, it's on a side where open floor touches the probe, chosen as [NOTES.md](NOTES.md) says.
+- That cell holds exactly the probe's rounded reading, or its stand-in's if it's dead.
+- Every filled cell lies between the lowest and highest rounded readings, and an aisle's cells lie between that aisle's own. The code ensures that by limiting each mean to that range.
+- No reading from outside an aisle changes its cells, even by way of a dead probe. But a probe that stands just outside can take a cell out of the aisle, if that cell reaches past the aisle's edge. The proof doesn't cover that cell, and losing it can change the rack list.
+- A cell with no probe holds the no-value pattern if its center is under a rack or a blocked area, or on or past the floor's edge. No other cell holds it.
+- A grid that `fill` saves can be read back, and comes back unchanged.
+
+The lists and warnings:
+
+- The rack list has exactly the racks with an inlet cell above the threshold. Each comes once, in the order given above, with its hottest inlet cell and that cell's aisle. The unchecked racks are exactly those with no inlet cell.
+- If a probe is in an aisle, is exactly on a rack's edge and reads above the threshold, that rack is listed. A probe a little way off the edge has no such promise: its rack may go unlisted, with no warning.
+- No cell is listed unless some probe reads above the threshold, and no rack is unless a probe does in the aisle that's listed with it.
+- The probes that `--racks` names as unused are exactly those on an aisle's edge, corners included, but in no aisle, in the plan's order. Other probes in no aisle get no such warning.
+
+The two rules about a probe that reads above the threshold go by rounded values, and are proved for a threshold within ±65,504.
 
 For every grid:
 
@@ -171,7 +180,7 @@ For the commands:
 - `fill` never saves a grid from a plan that stops in the middle of a line.
 - `compare` changes no file, and chooses its cells by the rise from the first file to the second.
 
-These proofs stop where the chosen cells and racks are turned into text. Apart from the decoder's, they don't rule out a panic, and none rules out running out of memory.
+The proofs cover which cells, racks and probes are chosen for a list or a warning. Printing them is only tested. Apart from the decoder's, the proofs don't rule out a panic, and none rules out running out of memory.
 
 ## What's only tested
 
