@@ -32,3 +32,43 @@ The other gaps that you accepted are as README.md says: 27.21 isn't listed at 27
 - Odd text: `nan`, `inf`, `27,5`, exponents, a byte-order mark, a probe named `dead`, names with commas, quotes, control characters or 20,000 letters, and a plan given twice over.
 - Files: `--out` as a link to the plan, as standard output, as a pipe and on a full device; a plan and grids from pipes; grids cut short or doubled; 40 runs saving to one file at once; and a slow reader of standard error.
 - Size: the largest floor, and 100,000,000 cells as one row, one column, and a hall of 6,560 racks. That hall took 3.6 s with 560 probes, and 37 s with one on every rack, about 30% of them dead.
+
+## 2027-01-07, a second look, at 537cc47
+
+The code is the same as above, so that review's bug is still there. Its effect can be larger than was seen then: add `probe e 0.55 1.8 35` to the example, and with `--cell 0.55`, B1's hottest inlet falls from 21.406 to 20.797.
+
+### Bugs
+
+**1. A rack that's walled off from every aisle can pass for cool, on the readings from the wall's other side.**
+
+- Input: the example with `floor 4.8 3.6` and the lines below, and `--cell 0.3 --threshold 27 --racks`. A 10 cm wall runs across the whole hall at the aisle's end, and C1 stands behind it, facing away.
+
+      blocked wall 3.0 0 0.1 3.6
+      rack C1 3.1 1.5 1.2 0.6
+      probe C1-inlet 4.3 1.8 35
+
+- Right answer: standard error names C1 as unchecked, as it does with `--cell 0.1`. README.md says that a rack has no inlet cell "if it faces no aisle", and the ticket for aisles adds that it "mustn't pass for cool".
+- What it did: it listed just A4, left standard error empty, and exited with 0, though C1's own probe reads 35. At a threshold of 0, it gives C1 as `C1,cold1,9,5,2.850,1.650,26.766`, a cell beyond the wall. Cells of 0.25 and 0.5 hide C1 too. It also goes the other way: with that probe at 20 and `--cell 0.6`, C1 is listed at 28.406, which is A4's reading.
+
+The program does follow README.md's first test for an inlet cell, so that test and the promise can't both stand for such a rack.
+
+**2. The grid and the warnings can go to one file, and one spoils the other.** This is minor, as it takes an unlikely command line.
+
+- Input: the example with B4-inlet dead, `--cell 0.3 --threshold 27 --racks`, and either `--out e.grid 2>e.grid` or `--out /dev/stderr 2>e.grid`.
+- Right answer: a whole grid and the dead probe's line (rules 6 and 16 in NOTES.md), or a refusal, as when the grid and the list share a file.
+- What it did: both exited with 0. The first lost the dead probe's line. The second left 371 bytes in place of 304, of which `compare` says "it isn't a grid file".
+
+### For the owner to decide
+
+1. **Should a reading that no hall could have be refused, or named?** Some sensors report a number such as -127 when they fail. Add `probe B2-inlet 1.5 2.4 -127` to the example, and with `--cell 0.3 --threshold 24 --racks`, A3 (26.813) and B3 leave the list with no warning. NOTES.md allows any reading within ±65,504.
+2. **Should README.md warn that a rise equal to `--rise` may be listed?** You left `--rise` unrounded. Of the 171 readings from 18.0 to 35.0 in tenths, 47 are listed when they rise by just 0.3 at `--rise 0.3`, and 4 when they rise by just 2 at `--rise 2`, such as 30.3 to 32.3.
+3. **Should `--out` replace a file that isn't a grid?** It protects only the plan that's named. Another plan is replaced without a word, and so is the plan itself in `cat a.plan | heatmap fill /dev/stdin --out a.plan …`.
+
+### What else was tried, with no bug found
+
+- The command line: odd numbers for `--cell`, `--threshold` and `--rise`, options that are repeated, empty or misspelled, and `-` for a file. README.md's examples print what it shows.
+- Earlier versions: on 2,500 random plans, the grid, list and exit code matched the build from before dead probes. The 1,250 with no aisles also matched two builds from before aisles. One core gave the same bytes as four.
+- Accuracy: sampled cells against exact sums, with 3,840 probes in Celsius, Fahrenheit and kelvins, on the longest floor each way, and in 1 mm cells. None was off by more than 0.52 of a half float's step.
+- Interruptions: 120 runs stopped by four kinds of signal each left the old grid or the new, and none exited with 0. `compare` saw only whole grids while one was being replaced.
+- Outputs: a list that's closed, full, over the file size limit, non-blocking or unread for 70 s; and `--out` as a hard link, a dangling or looping link, a folder, or a name that isn't UTF-8.
+- Size: `compare` on two grids of 1,100,000,000 cells, over 2 GiB each, took 8 s and found the one cell that had warmed.
