@@ -646,3 +646,44 @@ test "dead probes, stray probes and unchecked racks are each named in the plan's
     }
   })
 }
+
+const example_hall = "{two_rows}probe B4-inlet 2.7 2.4 24.1\nblocked pillar 0 0 0.6 0.6\n"
+
+test "a probe that hangs just off a rack's face counts for that rack" with scenarios {
+  with_tool(() => {
+    hall = "{example_hall}probe A2-inlet 1.5 1.22 27.5\n"
+    expect run_racks(hall, "--cell 0.25 --threshold=27") == CommandResult {
+      stdout: """
+        rack,aisle,column,row,x,y,temperature
+        A4,cold1,10,4,2.625,1.125,28.406
+        A2,cold1,6,4,1.625,1.125,27.500
+        A3,cold1,9,5,2.375,1.375,27.391
+
+        """,
+    }
+  })
+}
+
+test "a probe counts from 0.1 m off in both X and Y, but no farther" with scenarios {
+  hall = """
+    floor 6 3
+    aisle cold 0 0 5 1.4
+    rack near 0 1.4 1 1.6
+    rack far 2 1.4 1 1.6
+    blocked cooler 4 1.4 1 1.6
+    rack corner 5 1.4 1 1.6
+    probe a 0.5 1.3 30
+    probe b 2.5 1.299 31
+    probe c 4.9 1.3 29
+    probe d 0.5 0.5 20
+    probe e 2.5 0.5 21
+
+    """
+
+  with_tool(() => {
+    expect run_racks(hall, "--cell 1 --threshold=27") == CommandResult {
+      stdout: rack_heading
+        + "near,cold,0,1,0.500,1.500,30.000\ncorner,cold,4,1,4.500,1.500,29.000\n",
+    }
+  })
+}
