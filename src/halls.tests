@@ -51,6 +51,12 @@ pub fn ModelArea.has_on_edge(self, probe: ModelProbe) -> Bool {
     or ([@y, far].has(probe.y) and @x <= probe.x <= right)
 }
 
+// The area's nearest point is within 0.1 m of the probe, both ways.
+pub fn ModelArea.has_nearby(self, probe: ModelProbe) -> Bool {
+  (x, y) = (probe.x.clamp(@x, @x + @width), probe.y.clamp(@y, @y + @depth))
+  (probe.x - x).abs() <= 100 and (probe.y - y).abs() <= 100
+}
+
 pub fn ModelArea.meets(self, other: ModelArea) -> Bool {
   for y in @y..@y + @depth {
     for x in @x..@x + @width {
@@ -104,6 +110,22 @@ pub fn Model.stand_in_for(self, dead: ModelProbe) -> Int? {
 
 fn cells_before(length: F64, size: Int) -> Int {
   (length / F64(size)).floor().to_int() else panic("the floor is small")
+}
+
+// Returns the same hall with each millimeter stretched to `scale` of them.
+pub fn Model.scaled(self, scale: Int) -> Model {
+  Model {
+    width: @width * scale,
+    depth: @depth * scale,
+    racks: @racks.map(area => area.scaled(scale)),
+    blocked: @blocked.map(area => area.scaled(scale)),
+    aisles: @aisles.map(area => area.scaled(scale)),
+    probes: @probes.map(probe => ModelProbe { ..probe, x: probe.x * scale, y: probe.y * scale }),
+  }
+}
+
+fn ModelArea.scaled(self, scale: Int) -> ModelArea {
+  ModelArea { x: @x * scale, y: @y * scale, width: @width * scale, depth: @depth * scale }
 }
 
 // So few readings often tie, with each other and with the threshold.

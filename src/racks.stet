@@ -111,6 +111,21 @@ spec fn is_on_edge(position: Point, area: Rectangle) -> Bool {
     or ((down == 0 or down == area.depth) and 0 <= across <= area.width)
 }
 
+// It's at most 0.1 m from the rack in X, and at most 0.1 m in Y.
+spec fn is_near(position: Point, rack: Rectangle) -> Bool {
+  gap(position.x, 0, rack.x, rack.width) <= 100 and gap(position.y, 0, rack.y, rack.depth) <= 100
+}
+
+// They touch or overlap, and a corner is enough.
+spec fn has_no_gap(a: Rectangle, b: Rectangle) -> Bool {
+  gap(a.x, a.width, b.x, b.width) == 0 and gap(a.y, a.depth, b.y, b.depth) == 0
+}
+
+// The distance between two stretches of one axis.
+spec fn gap(start: Int, length: Int, other_start: Int, other_length: Int) -> Int {
+  max(0, max(start, other_start) - min(start + length, other_start + other_length))
+}
+
 spec fn is_hot(plan: Plan, grid: Grid, threshold: F64, listed: HotRack) -> Bool {
   listed.rack < plan.racks.size
     and is_hottest_inlet(plan, grid, plan.racks[listed.rack].area, listed.inlet)

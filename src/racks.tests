@@ -58,7 +58,7 @@ fn inlet_aisle(model: Model, size: Int, rack: ModelArea, column: Int, row: Int) 
     return if is_beside { model.aisles.find_where(aisle => aisle.has(x, y)) } else { none }
   }
 
-  if not (is_beside or rack.has_on_edge(probe)) { return none }
+  if not (is_beside or rack.has_nearby(probe)) { return none }
   model.aisles.find_where(aisle => model.probes_in(aisle).has(probe))
 }
 
@@ -87,10 +87,13 @@ fn model_survey(model: Model, grid: Grid, threshold: F64) -> Survey {
 }
 
 test "matches a plain model on crowded halls" {
+  // Unscaled, every probe is near every rack. At 50, many are just 0.1 m off, and at 101 just past.
+  scale = each(1, 50, 101)
   var rng = random.new(1), hot = 0, cool = 0, unchecked = 0
   for _ in 0..1000 {
-    size = Extent(rng.between(1, 4))
-    model = random_hall(edit rng, size)
+    unscaled_size = rng.between(1, 4)
+    size = Extent(unscaled_size * scale)
+    model = random_hall(edit rng, unscaled_size).scaled(scale)
     if model.probes.is_empty() { continue }
 
     plan = plan_text.parse(model.text())

@@ -1,7 +1,8 @@
 // What the rack list means for the probes' readings, and the terms that only its proofs use.
 part of racks
 
-// If an aisle's probe on a rack's edge reads too hot, that rack is listed, at any cell size.
+// If an aisle's probe reads too hot, each rack within 0.1 m of it that the aisle touches is listed,
+// at any cell size.
 pub proof fn misses_no_hot_probe(
   plan: Plan,
   cell_size: Extent,
@@ -11,7 +12,8 @@ pub proof fn misses_no_hot_probe(
   aisle: Size,
 ) {
   require rack < plan.racks.size, probe < plan.probes.size, aisle < plan.aisles.size
-  require is_on_edge(plan.probes[probe].position, plan.racks[rack].area)
+  require is_near(plan.probes[probe].position, plan.racks[rack].area)
+  require has_no_gap(plan.aisles[aisle].area, plan.racks[rack].area)
   require plan.aisles[aisle].area.covers(plan.probes[probe].square)
   require plan.probes[probe].rounded_reading().to_f32() > F16.from_f64(threshold).to_f32()
 
