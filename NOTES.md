@@ -21,8 +21,9 @@
 14. A rack with no inlet cell never passes for cool: standard error names it as unchecked. `--racks` is refused for a plan with no aisles.
 15. Without `--racks`, a plan with no aisles gives the same grid and list as it did before there were aisles, byte for byte.
 16. A dead probe's cell holds a live probe's rounded reading, and standard error says whose. No grid is made from a plan whose probes are all dead.
-17. A plan with no dead probe gives the same grid, list and exit code as it did before probes could be dead.
+17. A plan with no dead probe gives the same grid, list of cells and exit code as it did before probes could be dead.
 18. With `--racks`, standard error names each probe that's on an aisle's edge, corners included, but in no aisle.
+19. A probe in an aisle that reads above the threshold, once both are rounded, lists every rack within its 0.1 m that the aisle touches, at any accepted cell size.
 
 ## Other rules
 - A probe on a line between cells is in the cell with the higher column or row, unless a rack or a wall is on that side. Then it's in the cell on the open side. At a rack's corner, open floor on the side of the higher rows is chosen first, even if that means the lower column.

@@ -113,7 +113,7 @@ A dead probe in an aisle looks only in that aisle, even if a probe outside is ne
 A rack's inlet cells are the aisle cells, on any side of it, that meet either test:
 
 1. The cell's center is on open floor, and it shares a side with a cell whose center is under the rack.
-2. The cell's probe is on the rack's edge, corners included.
+2. The cell's probe is at most 0.1 m from the rack in X, and at most 0.1 m in Y. One probe may count for several racks.
 
 A rack is listed if its hottest inlet cell is above the threshold, judged as for the list of cells. Of equally hot cells, the line gives the one in the lowest row, and then the lowest column. Equally hot racks keep the plan's order. Racks that share a name are listed separately, and blocked areas never are. A name with a comma or a double quote goes in double quotes, with its own quotes doubled.
 
@@ -159,7 +159,7 @@ The cells:
 The lists and warnings:
 
 - The rack list has exactly the racks with an inlet cell above the threshold. Each comes once, in the order given above, with its hottest inlet cell and that cell's aisle. The unchecked racks are exactly those with no inlet cell.
-- If a probe is in an aisle, is exactly on a rack's edge and reads above the threshold, that rack is listed. A probe a little way off the edge has no such promise: its rack may go unlisted, with no warning.
+- If a probe is in an aisle and reads above the threshold, every rack within its 0.1 m that the aisle touches is listed, at any cell size that's accepted.
 - No cell is listed unless some probe reads above the threshold, and no rack is unless a probe does in the aisle that's listed with it.
 - The probes that `--racks` names as unused are exactly those on an aisle's edge, corners included, but in no aisle, in the plan's order. Other probes in no aisle get no such warning.
 
@@ -190,7 +190,7 @@ The proofs cover which cells, racks and probes are chosen for a list or a warnin
 - That a grid file is refused if a cell holds an infinity or another NaN. All 65,536 patterns are tried.
 - The command line and the exit codes, that a run does save and print, the text of the lists, and that standard error names each dead probe and its stand-in, each unused probe and each unchecked rack, before the list.
 - That a plan with no aisles gives the same grid and list as it did before there were aisles. The earlier tests still pass, and the two versions were compared once, by hand, on random plans.
-- That a plan with no dead probe gives the same grid, list and exit code as it did before probes could be dead. That was checked in the same two ways.
+- That a plan with no dead probe gives the same grid, list of cells and exit code as it did before probes could be dead. That was checked in the same two ways.
 - That `compare` opens grids of more than 100,000,000 cells.
 - That the grid and the list never land in the same file or pipe.
 - That a crash, a failing disk or a second run leaves a whole grid file, either the old or the new.
@@ -201,6 +201,7 @@ Array bounds, overflow and the conditions on types, such as that a rack is withi
 
 - A plan that's cut exactly between two lines looks whole, so it's used without the lines that are missing. A script can avoid that by writing the plan under another name, and then renaming it.
 - A reading that's barely higher than the threshold may round to the same value, and go unlisted. At a threshold of 27.2, 27.22 is listed and 27.21 isn't. Half floats are 0.016 apart from 16 to 32, 0.031 from there to 64, and 0.063 from there to 128.
+- A probe that's more than 0.1 m from a rack, in X or in Y, is only sure to count in the weighting. If its cell fails the first test for an inlet cell, the rack may go unlisted though the probe reads above the threshold, with no warning. So hang each probe within 0.1 m of its rack.
 - A probe that's in no aisle never affects the rack list, even if it's on a rack's edge. It's only named if it's on an aisle's edge.
 - A dead probe's rack may be hotter than its stand-in says. Only standard error shows that a reading was borrowed: the grid file and the lists don't, so `compare` can show a rise that's just a probe dying or coming back.
 - The grid file doesn't say which floor it's of. So two different halls will be compared, if their grids have the same columns, rows and cell size.

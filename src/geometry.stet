@@ -33,9 +33,11 @@ pub fn Rectangle.covers(self, square: Point) -> Bool {
   @x <= square.x < @x + @width and @y <= square.y < @y + @depth
 }
 
-// The position is inside the rectangle or on its edge, corners included.
-pub fn Rectangle.reaches(self, position: Point) -> Bool {
-  @x <= position.x <= @x + @width and @y <= position.y <= @y + @depth
+// The position is inside the rectangle or on its edge, corners included, once each side has been
+// moved out by the margin.
+pub fn Rectangle.reaches(self, position: Point, margin: Offset = 0) -> Bool {
+  @x - margin <= position.x <= @x + @width + margin
+    and @y - margin <= position.y <= @y + @depth + margin
 }
 
 // Rectangles that only touch don't overlap.

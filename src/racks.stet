@@ -8,6 +8,9 @@ import ./grid { Grid, no_value }
 import ./heatmap
 import ./plan { Plan, Probe, Reading }
 
+// A probe may hang this many millimeters off a rack, in X and in Y, and still count for it.
+const probe_margin = 100
+
 // Racks and aisles go by their positions in the plan, since racks may share a name.
 pub data Inlet { cell: Size, aisle: Size }
 pub data HotRack { rack: Size, inlet: Inlet }
@@ -94,14 +97,14 @@ fn is_stray(plan: Plan, probe: Probe) -> Bool {
     and plan.aisles.any(aisle => aisle.area.reaches(probe.position))
 }
 
-// It's a cell of that aisle, and either it's open and beside the rack, or its probe is on the rack.
+// It's a cell of that aisle, and either it's open and beside the rack, or its probe is near it.
 pub spec fn is_inlet(plan: Plan, layout: Layout, rack: Rectangle, inlet: Inlet) -> Bool {
   inlet.cell < layout.cell_count()
     and inlet.aisle < plan.aisles.size
     and heatmap.is_in_aisle(plan, layout, inlet.cell, plan.aisles[inlet.aisle])
     and ((plan.floor.is_open(layout.center_of(inlet.cell)) and layout.is_beside(inlet.cell, rack))
       or any probe in plan.probes {
-        layout.cell_at(probe.square) == inlet.cell and is_on_edge(probe.position, rack)
+        layout.cell_at(probe.square) == inlet.cell and is_near(probe.position, rack)
       })
 }
 
@@ -220,11 +223,6 @@ fn inlets(plan: Plan, grid: Grid, probe_in_cell: Map<Size, Size>, rack: Rectangl
       == (is_open_aisle_cell(plan, grid.layout, inlet) and grid.layout.is_beside(inlet.cell, rack))
   }
 
-  // No probe is buried in a rack, so one that the rack reaches is on its edge.
-  prove every probe in plan.probes {
-    rack.reaches(probe.position) == is_on_edge(probe.position, rack)
-  }
-
   for done, probe in plan.probes {
     invariant every inlet: Inlet {
       found.has(inlet)
@@ -233,7 +231,7 @@ fn inlets(plan: Plan, grid: Grid, probe_in_cell: Map<Size, Size>, rack: Rectangl
         })
     }
 
-    if rack.reaches(probe.position) and plan.aisle_at(probe.square) is some(aisle) {
+    if rack.reaches(probe.position, probe_margin) and plan.aisle_at(probe.square) is some(aisle) {
       found.push(Inlet { cell: grid.layout.cell_at(probe.square), aisle })
     }
   }

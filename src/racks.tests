@@ -30,10 +30,20 @@ test "an exhaust probe in no aisle neither lists a rack nor checks it" {
   expect summary("{hall}probe inlet 1 0.5 22\nprobe exhaust 2 0.5 38\n", 27.0) == "S?"
 }
 
-test "a rack that's too small for the cells is checked only by a probe on its edge" {
-  hall = "floor 2 1\naisle cold 0 0 2 1\nrack R 0.6 0.6 0.3 0.3\n"
-  expect summary("{hall}probe p {each("0.6 0.7", "0.6 0.6", "0.9 0.9")} 30\n", 27.0) == "R cold 0,0"
-  expect summary("{hall}probe p {each("0.599 0.7", "0.9 0.901")} 30\n", 27.0) == "R?"
+test "a rack that's too small for the cells is checked only by a probe within 0.1 m" {
+  hall = "floor 2 1\naisle cold 0 0 2 1\nrack R 0.6 0.6 0.2 0.2\n"
+  for place in ["0.6 0.7", "0.6 0.6", "0.8 0.8", "0.599 0.7", "0.8 0.801", "0.5 0.5", "0.9 0.9"] {
+    expect summary("{hall}probe p {place} 30\n", 27.0) == "R cold 0,0"
+  }
+
+  for place in ["0.499 0.7", "0.901 0.7", "0.7 0.499", "0.7 0.901"] {
+    expect summary("{hall}probe p {place} 30\n", 27.0) == "R?"
+  }
+}
+
+test "one probe counts for each rack that it's near" {
+  hall = "floor 2 1\naisle cold 0 0 2 0.4\nrack R 0 0.4 0.7 0.6\nrack S 0.7 0.4 1.3 0.6\n"
+  expect summary("{hall}probe p 0.65 0.35 30\n", 27.0) == "R cold 0,0; S cold 0,0"
 }
 
 test "a probe's cell whose center is under one rack isn't an inlet of the next" {
@@ -90,7 +100,7 @@ test "matches a plain model on crowded halls" {
   // Unscaled, every probe is near every rack. At 50, many are just 0.1 m off, and at 101 just past.
   scale = each(1, 50, 101)
   var rng = random.new(1), hot = 0, cool = 0, unchecked = 0
-  for _ in 0..1000 {
+  for _ in 0..1500 {
     unscaled_size = rng.between(1, 4)
     size = Extent(unscaled_size * scale)
     model = random_hall(edit rng, unscaled_size).scaled(scale)

@@ -72,7 +72,7 @@ spec fn gives_inlet(
   probe: Probe,
   inlet: Inlet,
 ) -> Bool {
-  is_on_edge(probe.position, rack)
+  is_near(probe.position, rack)
     and layout.cell_at(probe.square) == inlet.cell
     and inlet.aisle < plan.aisles.size
     and plan.aisles[inlet.aisle].area.covers(probe.square)
