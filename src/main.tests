@@ -687,3 +687,28 @@ test "a probe counts from 0.1 m off in both X and Y, but no farther" with scenar
     }
   })
 }
+
+test "a rack behind a wall is unchecked, and isn't judged from the other side" with scenarios {
+  with_tool(() => {
+    annex = "blocked wall 3.0 0 0.1 3.6\nrack C1 3.1 1.5 1.2 0.6\n"
+    hall = example_hall.replace("floor 3.6", "floor 4.8") + annex
+    stderr = unchecked("C1 at 3.100 1.500")
+    expect run_racks("{hall}probe C1-inlet 4.3 1.8 35\n", "--cell 0.3 --threshold=27")
+      == CommandResult { stdout: rack_heading + "A4,cold1,9,4,2.850,1.350,28.406\n", stderr }
+    expect run_racks("{hall}probe C1-inlet 4.3 1.8 20\n", "--cell 0.6 --threshold=27")
+      == CommandResult { stdout: rack_heading + "A4,cold1,4,2,2.700,1.500,28.406\n", stderr }
+  })
+}
+
+test "an aisle that's drawn a centimeter short leaves that row unchecked" with scenarios {
+  with_tool(() => {
+    hall = two_rows.replace("1.2 2.4 1.2\n", "1.2 2.4 1.19\n") + "probe B4-inlet 2.7 2.4 35\n"
+    expect run_racks(hall, "--cell 0.3 --threshold=27") == CommandResult {
+      stdout: rack_heading + "A4,cold1,9,4,2.850,1.350,28.406\nA3,cold1,7,4,2.250,1.350,27.656\n",
+      stderr: unchecked("B1 at 0.600 2.400")
+        + unchecked("B2 at 1.200 2.400")
+        + unchecked("B3 at 1.800 2.400")
+        + unchecked("B4 at 2.400 2.400"),
+    }
+  })
+}
