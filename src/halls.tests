@@ -67,6 +67,12 @@ pub fn ModelArea.meets(self, other: ModelArea) -> Bool {
   false
 }
 
+// Two areas that touch or overlap both have the point at the later of their starts.
+pub fn ModelArea.touches(self, other: ModelArea) -> Bool {
+  (x, y) = (max(@x, other.x), max(@y, other.y))
+  [self, other].all(area => x <= area.x + area.width and y <= area.y + area.depth)
+}
+
 pub fn Model.is_open(self, x: F64, y: F64) -> Bool {
   0.0 <= x < F64(@width)
     and 0.0 <= y < F64(@depth)

@@ -50,6 +50,15 @@ pub fn survey(plan: Plan, grid: Grid, threshold: F64) -> Survey {
       == every inlet: Inlet { not is_inlet(plan, grid.layout, rack.area, inlet) }
   }
 
+  // However the cells fall, a rack is never judged from an aisle that doesn't touch it.
+  claim every listed in result.hot {
+    has_no_gap(plan.aisles[listed.inlet.aisle].area, plan.racks[listed.rack].area)
+  }
+
+  claim every index, rack in plan.racks {
+    result.unchecked.has(index) or any aisle in plan.aisles { has_no_gap(aisle.area, rack.area) }
+  }
+
   probe_in_cell = probes_by_cell(plan, grid.layout)
   limit = alarms.round_threshold(threshold)
   var hot = List<HotRack>(), unchecked = List<Size>()

@@ -57,7 +57,7 @@ test "0 and -0 are equally hot" {
   expect summary("floor 4 1\n{aisles}{racks}", -1.0) == "R a 0,0; S b 2,0"
 }
 
-// Returns a cell's aisle if it's one of the rack's inlet cells.
+// Returns a cell's aisle if it meets either test for one of the rack's inlet cells.
 fn inlet_aisle(model: Model, size: Int, rack: ModelArea, column: Int, row: Int) -> Int? {
   side = F64(size)
   (x, y) = ((F64(column) + 0.5) * side, (F64(row) + 0.5) * side)
@@ -80,6 +80,7 @@ fn model_survey(model: Model, grid: Grid, threshold: F64) -> Survey {
     for cell, value in grid.cells {
       (column, row) = (cell % grid.layout.columns, cell / grid.layout.columns)
       aisle = inlet_aisle(model, grid.layout.cell_size, rack, column, row) else continue
+      if not model.aisles[aisle].touches(rack) { continue }
       if value.to_f32() > highest {
         best = Inlet { cell, aisle }
         highest = value.to_f32()
