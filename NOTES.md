@@ -24,6 +24,7 @@
 17. A plan with no dead probe gives the same grid, list of cells and exit code as it did before probes could be dead.
 18. With `--racks`, standard error names each probe that's on an aisle's edge, corners included, but in no aisle.
 19. A probe in an aisle that reads above the threshold, once both are rounded, lists every rack within its 0.1 m that the aisle touches, at any accepted cell size.
+20. A rack is judged only from aisles that touch or overlap it, and with `--racks`, one that no aisle touches is always named as unchecked.
 
 ## Other rules
 - A probe on a line between cells is in the cell with the higher column or row, unless a rack or a wall is on that side. Then it's in the cell on the open side. At a rack's corner, open floor on the side of the higher rows is chosen first, even if that means the lower column.

@@ -98,6 +98,8 @@ A cell is blocked if it has no probe, and its center is under a `rack` or `block
 
 ### Aisles
 
+Draw each aisle right up to its racks. One that stops even a millimeter short of a rack doesn't count for it. One that's drawn across a wall still counts, so end it at the wall, or a rack behind that is judged from the wrong side.
+
 An aisle may overlap racks and blocked areas, and never changes which cells are blocked. Aisles may touch. A plan is refused if two of them overlap or have one name, or if one has no live probe.
 
 A probe belongs to the aisle that it stands in. On an aisle's edge it takes the side of higher X and Y, unless a rack or a wall is there. So a probe on a rack's face is in the aisle that it faces. A cell with a probe is in that probe's aisle, or in none if the probe is in none. Any other cell with a value is in the aisle that has its center, and a center on an edge goes by its side of higher X and Y.
@@ -110,14 +112,14 @@ A dead probe in an aisle looks only in that aisle, even if a probe outside is ne
 
 ## The rack list
 
-A rack's inlet cells are the aisle cells, on any side of it, that meet either test:
+A rack is judged only from the aisles that touch or overlap it, and a corner is enough. Its inlet cells are the cells of those aisles, on any side of it, that meet either test:
 
 1. The cell's center is on open floor, and it shares a side with a cell whose center is under the rack.
 2. The cell's probe is at most 0.1 m from the rack in X, and at most 0.1 m in Y. One probe may count for several racks.
 
 A rack is listed if its hottest inlet cell is above the threshold, judged as for the list of cells. Of equally hot cells, the line gives the one in the lowest row, and then the lowest column. Equally hot racks keep the plan's order. Racks that share a name are listed separately, and blocked areas never are. A name with a comma or a double quote goes in double quotes, with its own quotes doubled.
 
-A rack has no inlet cell if it faces no aisle, or if the cells are too coarse. It isn't known to be cool, so standard error names it:
+A rack has no inlet cell if no aisle touches it, or if the cells are too coarse. It isn't known to be cool, so standard error names it:
 
     heatmap: rack spare at 3.000 2.000 is unchecked: it faces no aisle, or the cells are too coarse
 
@@ -159,6 +161,7 @@ The cells:
 The lists and warnings:
 
 - The rack list has exactly the racks with an inlet cell above the threshold. Each comes once, in the order given above, with its hottest inlet cell and that cell's aisle. The unchecked racks are exactly those with no inlet cell.
+- A rack that no aisle touches is unchecked, and a listed rack touches the aisle that's listed with it.
 - If a probe is in an aisle and reads above the threshold, every rack within its 0.1 m that the aisle touches is listed, at any cell size that's accepted.
 - No cell is listed unless some probe reads above the threshold, and no rack is unless a probe does in the aisle that's listed with it.
 - The probes that `--racks` names as unused are exactly those on an aisle's edge, corners included, but in no aisle, in the plan's order. Other probes in no aisle get no such warning.

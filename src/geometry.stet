@@ -40,6 +40,14 @@ pub fn Rectangle.reaches(self, position: Point, margin: Offset = 0) -> Bool {
     and @y - margin <= position.y <= @y + @depth + margin
 }
 
+// They share a side or a corner, or they overlap.
+pub fn Rectangle.touches(self, other: Rectangle) -> Bool {
+  @x <= other.x + other.width
+    and other.x <= @x + @width
+    and @y <= other.y + other.depth
+    and other.y <= @y + @depth
+}
+
 // Rectangles that only touch don't overlap.
 pub fn Rectangle.overlaps(self, other: Rectangle) -> Bool {
   claim result == any square: Point { @covers(square) and other.covers(square) }

@@ -106,11 +106,13 @@ fn is_stray(plan: Plan, probe: Probe) -> Bool {
     and plan.aisles.any(aisle => aisle.area.reaches(probe.position))
 }
 
-// It's a cell of that aisle, and either it's open and beside the rack, or its probe is near it.
+// It's a cell of that aisle, and the aisle touches the rack. Either the cell is open and beside the
+// rack, or its probe is near the rack.
 pub spec fn is_inlet(plan: Plan, layout: Layout, rack: Rectangle, inlet: Inlet) -> Bool {
   inlet.cell < layout.cell_count()
     and inlet.aisle < plan.aisles.size
     and heatmap.is_in_aisle(plan, layout, inlet.cell, plan.aisles[inlet.aisle])
+    and has_no_gap(plan.aisles[inlet.aisle].area, rack)
     and ((plan.floor.is_open(layout.center_of(inlet.cell)) and layout.is_beside(inlet.cell, rack))
       or any probe in plan.probes {
         layout.cell_at(probe.square) == inlet.cell and is_near(probe.position, rack)
@@ -254,7 +256,8 @@ fn inlets(plan: Plan, grid: Grid, probe_in_cell: Map<Size, Size>, rack: Rectangl
     }
   }
 
-  found
+  // A cell or a probe's margin can span a wall, so being near the rack isn't enough.
+  found.filter(inlet => plan.aisles[inlet.aisle].area.touches(rack))
 }
 
 // Returns a cell's aisle, unless it's in none or its center isn't on open floor.

@@ -46,6 +46,26 @@ test "one probe counts for each rack that it's near" {
   expect summary("{hall}probe p 0.65 0.35 30\n", 27.0) == "R cold 0,0; S cold 0,0"
 }
 
+test "an aisle that touches a rack at a corner checks it, and one a millimeter off doesn't" {
+  hall = "floor 3 3\nrack R 1 1 1 1\n"
+  expect summary("{hall}aisle cold 0 0 1 1\nprobe p 0.95 0.95 30\n", 27.0) == "R cold 0,0"
+  expect summary("{hall}aisle cold 2 2 1 1\nprobe p 2.05 2.05 30\n", 27.0) == "R cold 2,2"
+  for (aisle, probe) in [
+    ("0 1 0.999 1", "0.95 1.5"),
+    ("2.001 1 0.999 1", "2.05 1.5"),
+    ("1 0 1 0.999", "1.5 0.95"),
+    ("1 2.001 1 0.999", "1.5 2.05"),
+  ] {
+    expect summary("{hall}aisle cold {aisle}\nprobe p {probe} 30\n", 27.0) == "R?"
+  }
+}
+
+test "an aisle that's drawn across a wall still counts" {
+  hall = "floor 2 1\nblocked wall 0.9 0 0.1 1\nrack R 1 0 1 1\nprobe p 0.5 0.5 30\n"
+  expect summary("{hall}aisle cold 0 0 0.9 1\n", 27.0) == "R?"
+  expect summary("{hall}aisle cold 0 0 {each("1", "1.2")} 1\n", 27.0) == "R cold 0,0"
+}
+
 test "a probe's cell whose center is under one rack isn't an inlet of the next" {
   hall = "floor 2 1\naisle cold 0 0 2 1\nrack R 0.2 0 0.8 1\nrack S 1 0 1 1\n"
   expect summary("{hall}probe p 0.2 0.5 30\n", 27.0) == "R cold 0,0; S?"
