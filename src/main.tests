@@ -705,10 +705,77 @@ test "an aisle that's drawn a centimeter short leaves that row unchecked" with s
     hall = two_rows.replace("1.2 2.4 1.2\n", "1.2 2.4 1.19\n") + "probe B4-inlet 2.7 2.4 35\n"
     expect run_racks(hall, "--cell 0.3 --threshold=27") == CommandResult {
       stdout: rack_heading + "A4,cold1,9,4,2.850,1.350,28.406\nA3,cold1,7,4,2.250,1.350,27.656\n",
-      stderr: unchecked("B1 at 0.600 2.400")
+      stderr: lost("B1-inlet", "cold1")
+        + lost("B4-inlet", "cold1")
+        + unchecked("B1 at 0.600 2.400")
         + unchecked("B2 at 1.200 2.400")
         + unchecked("B3 at 1.800 2.400")
         + unchecked("B4 at 2.400 2.400"),
+    }
+  })
+}
+
+fn lost(probe: Str, aisle: Str) -> Text {
+  "heatmap: probe {probe} isn't in aisle {aisle} but takes one of its cells, "
+    + "so a rack may be missed; try a smaller cell\n"
+}
+
+test "--racks warns of a probe that takes an aisle's cell, and a plain fill doesn't"
+    with scenarios {
+  with_tool(() => {
+    row_a = rack_heading + "A4,cold1,7,3,2.625,1.225,28.406\nA3,cold1,6,3,2.275,1.225,27.156\n"
+    expect run_racks(example_hall, "--cell 0.35 --threshold=24.2")
+      == CommandResult { stdout: row_a + "B4,cold1,8,6,2.975,2.275,24.281\n" }
+    expect run_racks("{example_hall}probe door 3.05 2.3 35\n", "--cell 0.35 --threshold=24.2")
+      == CommandResult { stdout: row_a, stderr: lost("door", "cold1") }
+    expect run_command("fill hall --cell 0.35 --threshold=35 --out grid")
+      == CommandResult { stdout: alarm_heading }
+  })
+}
+
+test "a probe in one aisle can take a cell from the next" with scenarios {
+  hall = """
+    floor 4 2
+    aisle west 0 0 1.7 1
+    aisle east 1.7 0 2.3 1
+    rack W 0 1 1.6 1
+    rack E 2 1 2 1
+    probe a 0.5 0.5 20
+    probe border 1.8 0.5 30
+    probe c 3.5 0.5 30
+
+    """
+
+  with_tool(() => {
+    expect run_racks(hall, "--cell 1 --threshold=27") == CommandResult {
+      stdout: rack_heading + "E,east,2,0,2.500,0.500,30.000\n",
+      stderr: lost("border", "west"),
+    }
+  })
+}
+
+test "lost cells come after stray probes and before unchecked racks, in the plan's order"
+    with scenarios {
+  hall = """
+    floor 5 3
+    rack spare 4 2 1 1
+    aisle cold 0 0 2.7 3
+    blocked pillar 2.4 1.4 0.2 0.2
+    probe z-lost 2.9 2.5 35
+    probe by-pillar 2.9 1.5 35
+    probe y-all 2.7 0.5 dead
+    probe live 0.5 0.5 20
+
+    """
+
+  with_tool(() => {
+    expect run_racks(hall, "--cell 1 --threshold=27") == CommandResult {
+      stdout: rack_heading,
+      stderr: dead("y-all", "by-pillar")
+        + stray("y-all")
+        + lost("z-lost", "cold")
+        + lost("y-all", "cold")
+        + unchecked("spare at 4.000 2.000"),
     }
   })
 }
