@@ -1,8 +1,10 @@
 // These tests run the real main on a simulated machine.
+import random
 import server/scenarios {
   CommandResult, check_all_or_nothing, check_concurrent, read_file, read_file_bytes, run_command,
   write_file,
 }
+import ./halls { Model, random_hall }
 
 // Three open cells, and a rack at the end.
 const morning = "floor 4 1\nrack A01 3 0 1 1\nprobe a 0.5 0.5 20\nprobe b 2.5 0.5 30\n"
@@ -777,5 +779,73 @@ test "lost cells come after stray probes and before unchecked racks, in the plan
         + lost("y-all", "cold")
         + unchecked("spare at 4.000 2.000"),
     }
+  })
+}
+
+// Returns the lines that a hall should get for the cells that its aisles lose.
+fn model_losses(model: Model, size: Int) -> List<Text> {
+  var lines = List<Text>()
+  for index, probe in model.probes {
+    (column, row) = model.cell_of(probe, size) else panic("no probe is buried")
+    (x, y) = ((F64(column) + 0.5) * F64(size), (F64(row) + 0.5) * F64(size))
+    for number, aisle in model.aisles {
+      if model.is_open(x, y) and aisle.has(x, y) and not model.probes_in(aisle).has(probe) {
+        lines.push(lost("p{index}", "a{number}"))
+      }
+    }
+  }
+
+  lines
+}
+
+// Below every reading, each rack that has an inlet cell is listed.
+fn list_every_rack(model: Model, size: Int) -> CommandResult {
+  write_file("hall", model.text())
+  listed = run_command("fill hall --cell {Meters.units(size)} --threshold=-1 --out grid --racks")
+  expect listed.exit_code == 0
+  listed
+}
+
+test "a probe in no aisle changes the rack list only if it's warned of" with scenarios {
+  with_tool(() => {
+    var rng = random.new(3), harmless = 0
+    for _ in 0..300 {
+      size = rng.between(2, 4)
+      model = random_hall(edit rng, size)
+      if model.aisles.is_empty() { continue }
+
+      listed = list_every_rack(model, size)
+      var without = Model { ..model, probes: [] }
+      for index, probe in model.probes {
+        is_in_aisle = model.aisles.any(aisle => model.probes_in(aisle).has(probe))
+        is_warned_of = listed.stderr.contains("probe p{index} isn't in aisle")
+        if is_in_aisle or is_warned_of { without.probes.push(probe) }
+      }
+
+      expect list_every_rack(without, size).stdout == listed.stdout
+      harmless += model.probes.size - without.probes.size
+    }
+
+    // The halls do have probes to leave out.
+    expect harmless > 300
+  })
+}
+
+test "the warnings of lost cells match a plain model on crowded halls" with scenarios {
+  with_tool(() => {
+    var rng = random.new(4), count = 0
+    for _ in 0..300 {
+      size = rng.between(1, 4)
+      model = random_hall(edit rng, size)
+      if model.aisles.is_empty() { continue }
+
+      lines = list_every_rack(model, size).stderr.lines().map(line => "{line}\n")
+      expected = model_losses(model, size)
+      expect lines.filter(line => line.contains("may be missed")) == expected
+      count += expected.size
+    }
+
+    // The halls do have some.
+    expect count > 20
   })
 }
