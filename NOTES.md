@@ -25,6 +25,7 @@
 18. With `--racks`, standard error names each probe that's on an aisle's edge, corners included, but in no aisle.
 19. A probe in an aisle that reads above the threshold, once both are rounded, lists every rack within its 0.1 m that the aisle touches, at any accepted cell size.
 20. A rack is judged only from aisles that touch or overlap it, and with `--racks`, one that no aisle touches is always named as unchecked.
+21. With `--racks`, standard error names each probe whose cell's center is on open floor in an aisle that the probe isn't in, and that aisle.
 
 ## Other rules
 - A probe on a line between cells is in the cell with the higher column or row, unless a rack or a wall is on that side. Then it's in the cell on the open side. At a rack's corner, open floor on the side of the higher rows is chosen first, even if that means the lower column.
@@ -44,7 +45,7 @@
 - `--out` can't be a named pipe, or the shell's `>(…)`.
 - The lists of cells go a row at a time. All lists count columns and rows from 0, and always have a heading. Centers are rounded down to a millimeter, and temperatures to the nearest three decimals.
 - Racks and inlet cells are equally hot if their saved values are equal, and 0 equals -0.
-- On standard error, the dead probes come first, then the probes on an aisle's edge, and then the unchecked racks. A dead probe on an aisle's edge may get both lines. A refused plan gets none of them.
+- On standard error, the dead probes come first, then the probes on an aisle's edge, then those that take an aisle's cell, and then the unchecked racks. Each kind is in the plan's order, and one probe may get a line of each of the first three. A refused plan gets none of them.
 - Dead probes are named before the grid is saved, so they're named even if saving fails.
 - Each unchecked rack gets its own line on standard error, in the plan's order and before the list. The line gives the rack's X and Y too, since names may repeat.
 - A comparison leaves out cells that only one grid blocks, and counts them on standard error.

@@ -79,7 +79,7 @@ That prints the lines below. Without `--rise`, it lists every cell that warmed a
 
 `fill` refuses a grid of more than 100,000,000 cells, blocked ones included, so use a larger cell for a larger floor. `compare` still opens larger grids that were saved earlier.
 
-The exit code is 0 whether or not anything is listed, and even if a probe is dead or unused, or a rack is unchecked. It's 1 if a plan or a grid is refused, if `--racks` is given for a plan with no aisles, or if `--out` leads to the plan or to where the list goes. It's 2 for any other wrong command line, or a file that can't be read or written.
+The exit code is 0 whether or not anything is listed, and even if a probe is dead or unused, an aisle loses a cell, or a rack is unchecked. It's 1 if a plan or a grid is refused, if `--racks` is given for a plan with no aisles, or if `--out` leads to the plan or to where the list goes. It's 2 for any other wrong command line, or a file that can't be read or written.
 
 ## The floor plan
 
@@ -127,6 +127,10 @@ A probe can be on an aisle's edge and yet in no aisle, as at the end of a row: 3
 
     heatmap: probe row-end is on an aisle's edge but in no aisle, so the rack list doesn't use it
 
+A probe's cell always holds that probe's reading, so a probe just outside an aisle can take one of its cells, and with it a rack's only hot inlet cell. With `--racks`, standard error names each probe whose cell's center is on open floor in an aisle that the probe isn't in, even if it's in another aisle:
+
+    heatmap: probe door isn't in aisle cold1 but takes one of its cells, so a rack may be missed; try a smaller cell
+
 ## The grid file
 
 Every number is little-endian.
@@ -165,6 +169,7 @@ The lists and warnings:
 - If a probe is in an aisle and reads above the threshold, every rack within its 0.1 m that the aisle touches is listed, at any cell size that's accepted.
 - No cell is listed unless some probe reads above the threshold, and no rack is unless a probe does in the aisle that's listed with it.
 - The probes that `--racks` names as unused are exactly those on an aisle's edge, corners included, but in no aisle, in the plan's order. Other probes in no aisle get no such warning.
+- The probes that `--racks` names as taking a cell are exactly those whose cell's center is on open floor in an aisle that they aren't in. Each comes once, with that aisle, in the plan's order. Every other cell whose center is on an aisle's open floor belongs to that aisle.
 
 The two rules about a probe that reads above the threshold go by rounded values, and are proved for a threshold within ±65,504.
 
@@ -191,7 +196,8 @@ The proofs cover which cells, racks and probes are chosen for a list or a warnin
 - Reading the plan's text: that each line becomes the right rack, blocked area, aisle or probe, live or dead, and which plans are refused there, as for a probe inside a rack. The plain model gives the program its plans as text, and places the probes by itself.
 - That rounding never puts a lower reading above a higher threshold. It's tried on both sides of every step between two half floats.
 - That a grid file is refused if a cell holds an infinity or another NaN. All 65,536 patterns are tried.
-- The command line and the exit codes, that a run does save and print, the text of the lists, and that standard error names each dead probe and its stand-in, each unused probe and each unchecked rack, before the list.
+- The command line and the exit codes, that a run does save and print, the text of the lists, and that standard error names each dead probe and its stand-in, each unused probe, each probe that takes an aisle's cell and each unchecked rack, before the list.
+- That a probe in no aisle leaves the rack list as it was, unless it's named as taking a cell. Random halls are listed with and without such probes.
 - That a plan with no aisles gives the same grid and list as it did before there were aisles. The earlier tests still pass, and the two versions were compared once, by hand, on random plans.
 - That a plan with no dead probe gives the same grid, list of cells and exit code as it did before probes could be dead. That was checked in the same two ways.
 - That `compare` opens grids of more than 100,000,000 cells.
@@ -205,7 +211,8 @@ Array bounds, overflow and the conditions on types, such as that a rack is withi
 - A plan that's cut exactly between two lines looks whole, so it's used without the lines that are missing. A script can avoid that by writing the plan under another name, and then renaming it.
 - A reading that's barely higher than the threshold may round to the same value, and go unlisted. At a threshold of 27.2, 27.22 is listed and 27.21 isn't. Half floats are 0.016 apart from 16 to 32, 0.031 from there to 64, and 0.063 from there to 128.
 - A probe that's more than 0.1 m from a rack, in X or in Y, is only sure to count in the weighting. If its cell fails the first test for an inlet cell, the rack may go unlisted though the probe reads above the threshold, with no warning. So hang each probe within 0.1 m of its rack.
-- A probe that's in no aisle never affects the rack list, even if it's on a rack's edge. It's only named if it's on an aisle's edge.
+- The reading of a probe that's in no aisle never lists a rack, even if it's on that rack's edge. The probe is only named if it's on an aisle's edge, or takes an aisle's cell.
+- A probe that takes a cell from an aisle that it isn't in can take a hot rack off the list. The list doesn't show that, and the exit code is 0: only standard error warns of it.
 - A dead probe's rack may be hotter than its stand-in says. Only standard error shows that a reading was borrowed: the grid file and the lists don't, so `compare` can show a rise that's just a probe dying or coming back.
 - The grid file doesn't say which floor it's of. So two different halls will be compared, if their grids have the same columns, rows and cell size.
 - The grid file has no checksum, so damage that turns one temperature into another goes unnoticed.

@@ -131,6 +131,10 @@ fn list_racks(plan: Plan, filled: Grid, threshold: F64) {
 
   // These come first, since the run ends early if the list's reader stops, as `head` does.
   for probe in racks.stray_probes(plan) { warn(report.stray_warning(probe)) }
+  for lost in racks.lost_cells(plan, filled) {
+    warn(report.lost_cell_warning(plan.probes[lost.probe], plan.aisles[lost.aisle]))
+  }
+
   for rack in survey.unchecked { warn(report.unchecked_warning(plan.racks[rack])) }
 
   io.with_stdout(write => report.write_racks(plan, filled, survey.hot, write))

@@ -14,6 +14,7 @@ const probe_margin = 100
 // Racks and aisles go by their positions in the plan, since racks may share a name.
 pub data Inlet { cell: Size, aisle: Size }
 pub data HotRack { rack: Size, inlet: Inlet }
+pub data LostCell { probe: Size, aisle: Size }  // The probe's cell would otherwise be the aisle's.
 
 pub data Survey {
   hot: List<HotRack>,     // Each has its hottest inlet cell, and the hottest rack comes first.
@@ -104,6 +105,41 @@ spec fn is_on_edge_only(plan: Plan, probe: Probe) -> Bool {
 fn is_stray(plan: Plan, probe: Probe) -> Bool {
   plan.aisle_at(probe.square) is none
     and plan.aisles.any(aisle => aisle.area.reaches(probe.position))
+}
+
+// A cell goes with its probe, so a probe outside an aisle can take one of that aisle's inlet cells.
+pub fn lost_cells(plan: Plan, grid: Grid) -> List<LostCell> {
+  proved require heatmap.fits(plan, grid)
+
+  // Each is there once, in the plan's order of probes.
+  claim every lost: LostCell { result.has(lost) == is_lost(plan, grid.layout, lost) }
+  claim every second in 0..result.size {
+    every first in 0..second { result[first].probe < result[second].probe }
+  }
+
+  var found = List<LostCell>()
+  for index, probe in plan.probes {
+    invariant every lost: LostCell {
+      found.has(lost) == (lost.probe < index and is_lost(plan, grid.layout, lost))
+    }
+
+    center = grid.layout.center_of(grid.layout.cell_at(probe.square))
+    aisle = plan.aisle_at(center) else continue
+    if not probe.is_in(plan.aisles[aisle]) and plan.floor.is_open(center) {
+      found.push(LostCell { probe: index, aisle })
+    }
+  }
+
+  found
+}
+
+// The center of the probe's cell is on open floor in the aisle, and the probe isn't in the aisle.
+spec fn is_lost(plan: Plan, layout: Layout, lost: LostCell) -> Bool {
+  if lost.probe >= plan.probes.size or lost.aisle >= plan.aisles.size { return false }
+
+  (square, area) = (plan.probes[lost.probe].square, plan.aisles[lost.aisle].area)
+  center = layout.center_of(layout.cell_at(square))
+  plan.floor.is_open(center) and area.covers(center) and not area.covers(square)
 }
 
 // It's a cell of that aisle, and the aisle touches the rack. Either the cell is open and beside the

@@ -40,6 +40,11 @@ pub fn stray_warning(probe: Probe) -> Text {
   "probe {probe.name} is on an aisle's edge but in no aisle, so the rack list doesn't use it"
 }
 
+pub fn lost_cell_warning(probe: Probe, aisle: Zone) -> Text {
+  "probe {probe.name} isn't in aisle {aisle.name} but takes one of its cells, "
+    + "so a rack may be missed; try a smaller cell"
+}
+
 // It gives the rack's corner too, since racks may share a name.
 pub fn unchecked_warning(rack: Zone) -> Text {
   corner = "{Meters.units(rack.area.x)} {Meters.units(rack.area.y)}"
