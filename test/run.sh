@@ -13,3 +13,13 @@ status=0
 test "$status" = 1
 test ! -s both
 test "$(cat message)" = 'heatmap: the grid and the list would both go to standard output'
+
+# Nor can it go where the warnings go.
+printf 'floor 4 1\naisle cold 0 0 3 1\nrack R 3 0 1 1\nprobe a 0 0 30\nprobe b 3 0 dead\n' > plan
+for out in e.grid /dev/stderr; do
+  status=0
+  "$PROGRAM" fill plan --cell 0.3 --threshold 27 --racks --out "$out" > list 2> e.grid || status=$?
+  test "$status" = 1
+  test ! -s list
+  test "$(cat e.grid)" = 'heatmap: the grid and the warnings would both go to standard error'
+done
