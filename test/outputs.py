@@ -1,7 +1,8 @@
 #!/usr/bin/env python3
-"""Tries each way to name the grid's place, with each place that the shell can send the list.
+"""Tries each way to name the grid's place, with each place for the list and for the warnings.
 
-A run has to deliver both of them whole. If they share a place, it has to refuse and write nothing.
+A run has to deliver all three whole. If the grid shares a place with either of the others, it has
+to refuse and write nothing but its reason, even if there's nothing to warn of.
 """
 import itertools
 import os
@@ -9,53 +10,92 @@ import subprocess
 import tempfile
 from pathlib import Path
 
-PLAN = b"floor 2 1\nprobe a 0.5 0.5 20\nprobe b 1.5 0.5 30\n"
-GRID = b"RIH1" + bytes.fromhex("02000000 01000000 e8030000 004d 804f")
-LIST = b"column,row,x,y,temperature\n1,0,1.500,0.500,30.000\n"
-REFUSAL = b"heatmap: the grid and the list would both go to standard output\n"
+# Each plan, with its warnings. They have the same grid and list.
+PLANS = {
+    b"floor 3 1\nprobe a 0.5 0.5 20\nprobe b 1.5 0.5 30\nprobe c 2.5 0.5 30\n": b"",
+    b"floor 3 1\nprobe a 0.5 0.5 20\nprobe b 1.5 0.5 30\nprobe c 2.5 0.5 dead\n": (
+        b"heatmap: probe c is dead, and takes the reading of b\n"
+    ),
+}
+GRID = b"RIH1" + bytes.fromhex("03000000 01000000 e8030000 004d 804f 804f")
+LIST = b"column,row,x,y,temperature\n1,0,1.500,0.500,30.000\n2,0,2.500,0.500,30.000\n"
+
+# The reason, by whether the grid shares the list's place and whether it shares the warnings'.
+REFUSALS = {
+    (True, False): b"the grid and the list would both go to standard output",
+    (False, True): b"the grid and the warnings would both go to standard error",
+    (True, True): (
+        b"the grid and the list would both go to standard output, which is also standard error"
+    ),
+}
 
 # Each redirection and each --out, with the place that it leads to.
-REDIRECTIONS = {"": "pipe", "> a": "a", ">> a": "a", "> b": "b", "> /dev/null": "nowhere"}
+LISTS = {"": "pipe", "> a": "a", ">> a": "a", "> b": "b", "> /dev/null": "nowhere"}
+WARNINGS = {
+    "": "error pipe",
+    "2> e": "e",
+    "2>> e": "e",
+    "2>&1": "the list's",
+    "2> /dev/null": "nowhere",
+}
 OUTS = {
     "a": "a",
     "./a": "a",
     "link-to-a": "a",
+    "e": "e",
+    "link-to-e": "e",
     "new": "new",
     "/dev/null": "nowhere",
     "/dev/stdout": "the list's",
     "/dev/fd/1": "the list's",
     "/dev/fd/3 3>&1": "the list's",
+    "/dev/stderr": "the warnings'",
+    "/dev/fd/2": "the warnings'",
+    "/dev/fd/3 3>&2": "the warnings'",
 }
 
 
-def check(folder, redirection, out):
-    (folder / "plan").write_bytes(PLAN)
-    (folder / "a").touch()
-    (folder / "link-to-a").symlink_to("a")
-    command = f'"$PROGRAM" {redirection} fill plan -c 1 -t 27 -o {out}'
+def expect(plan, list_to, warnings_to, out):
+    """Returns the exit code, and what each place should hold."""
+    list_place = LISTS[list_to]
+    aliases = {"the list's": list_place}
+    warnings_place = aliases.get(WARNINGS[warnings_to], WARNINGS[warnings_to])
+    aliases["the warnings'"] = warnings_place
+    grid_place = aliases.get(OUTS[out], OUTS[out])
+
+    shares = tuple(grid_place == place != "nowhere" for place in (list_place, warnings_place))
+    if any(shares):
+        code, sent = 1, [(warnings_place, b"heatmap: " + REFUSALS[shares] + b"\n")]
+    else:
+        code, sent = 0, [(grid_place, GRID), (warnings_place, PLANS[plan]), (list_place, LIST)]
+
+    delivered = {"plan": plan}
+    for place, contents in sent:
+        if contents and place != "nowhere":
+            delivered[place] = delivered.get(place, b"") + contents
+    return code, delivered
+
+
+def check(folder, plan, list_to, warnings_to, out):
+    (folder / "plan").write_bytes(plan)
+    for name in "ae":
+        (folder / name).touch()
+        (folder / f"link-to-{name}").symlink_to(name)
+    command = f'"$PROGRAM" {list_to} {warnings_to} fill plan -c 1 -t 27 -o {out}'
     run = subprocess.run(command, shell=True, cwd=folder, capture_output=True)
 
     written = {path.name: path.read_bytes() for path in folder.iterdir() if not path.is_symlink()}
-    written["pipe"] = run.stdout
-    written = {place: contents for place, contents in written.items() if contents}
+    written.update({"pipe": run.stdout, "error pipe": run.stderr})
+    actual = (run.returncode, {place: contents for place, contents in written.items() if contents})
 
-    list_place = REDIRECTIONS[redirection]
-    grid_place = list_place if OUTS[out] == "the list's" else OUTS[out]
-    if grid_place == list_place != "nowhere":
-        expected = (1, REFUSAL, {"plan": PLAN})
-    else:
-        delivered = {"plan": PLAN, grid_place: GRID, list_place: LIST}
-        delivered.pop("nowhere", None)
-        expected = (0, b"", delivered)
-
-    actual = (run.returncode, run.stderr, written)
+    expected = expect(plan, list_to, warnings_to, out)
     if actual != expected:
         print(f"{command}\n  gave     {actual}\n  expected {expected}")
     return actual == expected
 
 
 results = []
-for redirection, out in itertools.product(REDIRECTIONS, OUTS):
+for case in itertools.product(PLANS, LISTS, WARNINGS, OUTS):
     with tempfile.TemporaryDirectory(dir=os.getcwd()) as folder:
-        results.append(check(Path(folder), redirection, out))
+        results.append(check(Path(folder), *case))
 assert all(results), f"{results.count(False)} of {len(results)} runs went wrong"
