@@ -19,9 +19,9 @@
 12. No grid is made from a plan in which an aisle has no live probe, or two aisles overlap or have one name.
 13. The rack list has exactly the racks that have an inlet cell above the rounded threshold in the saved grid, once each, and never a blocked area.
 14. A rack with no inlet cell never passes for cool: standard error names it as unchecked. `--racks` is refused for a plan with no aisles.
-15. Without `--racks`, a plan with no aisles gives the same grid and list as it did before there were aisles, byte for byte.
+15. Without `--racks`, a plan with no aisles gives the same grid and list as it did before there were aisles, byte for byte, unless `--out` is refused.
 16. A dead probe's cell holds a live probe's rounded reading, and standard error says whose. No grid is made from a plan whose probes are all dead.
-17. A plan with no dead probe gives the same grid, list of cells and exit code as it did before probes could be dead.
+17. A plan with no dead probe gives the same grid, list of cells and exit code as it did before probes could be dead, unless `--out` is refused.
 18. With `--racks`, standard error names each probe that's on an aisle's edge, corners included, but in no aisle.
 19. A probe in an aisle that reads above the threshold, once both are rounded, lists every rack within its 0.1 m that the aisle touches, at any accepted cell size.
 20. A rack is judged only from aisles that touch or overlap it, and with `--racks`, one that no aisle touches is always named as unchecked.
@@ -41,7 +41,7 @@
 - A length with a fraction of a millimeter is refused and not rounded, and so is one over 2,147,483.647 m.
 - Blocked cells count toward `fill`'s limit. `compare` opens a grid of up to 2^46 cells, if memory allows. If an allocation fails, the program says so and exits with 102.
 - A refused plan leaves the old grid file as it was.
-- `--out` can't lead to the plan itself, or to the file or pipe that the list goes to. Either is refused with exit code 1, before anything is written. Both the grid and the list may go to /dev/null.
+- `--out` can't lead to the plan itself, or to the file or pipe that the list or standard error goes to, even without `--racks` or anything to warn of. Each is refused with exit code 1, and nothing is written but the reason. The grid may share a device such as /dev/null with either stream.
 - `--out` can't be a named pipe, or the shell's `>(…)`.
 - The lists of cells go a row at a time. All lists count columns and rows from 0, and always have a heading. Centers are rounded down to a millimeter, and temperatures to the nearest three decimals.
 - Racks and inlet cells are equally hot if their saved values are equal, and 0 equals -0.

@@ -79,7 +79,7 @@ That prints the lines below. Without `--rise`, it lists every cell that warmed a
 
 `fill` refuses a grid of more than 100,000,000 cells, blocked ones included, so use a larger cell for a larger floor. `compare` still opens larger grids that were saved earlier.
 
-The exit code is 0 whether or not anything is listed, and even if a probe is dead or unused, an aisle loses a cell, or a rack is unchecked. It's 1 if a plan or a grid is refused, if `--racks` is given for a plan with no aisles, or if `--out` leads to the plan or to where the list goes. It's 2 for any other wrong command line, or a file that can't be read or written.
+The exit code is 0 whether or not anything is listed, and even if a probe is dead or unused, an aisle loses a cell, or a rack is unchecked. It's 1 if a plan or a grid is refused, if `--racks` is given for a plan with no aisles, or if `--out` leads to the plan, or to the file or pipe of standard output or standard error. It's 2 for any other wrong command line, or a file that can't be read or written.
 
 ## The floor plan
 
@@ -201,7 +201,7 @@ The proofs cover which cells, racks and probes are chosen for a list or a warnin
 - That a plan with no aisles gives the same grid and list as it did before there were aisles. The earlier tests still pass, and the two versions were compared once, by hand, on random plans.
 - That a plan with no dead probe gives the same grid, list of cells and exit code as it did before probes could be dead. That was checked in the same two ways.
 - That `compare` opens grids of more than 100,000,000 cells.
-- That the grid and the list never land in the same file or pipe.
+- That the grid never lands in the same file or pipe as the list or the warnings.
 - That a crash, a failing disk or a second run leaves a whole grid file, either the old or the new.
 
 Array bounds, overflow and the conditions on types, such as that a rack is within the floor, are checked at run time wherever the compiler can't rule out a failure.

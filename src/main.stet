@@ -97,9 +97,7 @@ fn fill(plan_path: Path, options: FillOptions) {
 
   out = options.out.path()
   if io.is_same_file(plan_path, out) { fail Refused { message: "the grid would replace the plan" } }
-  if collides_with_list(out) {
-    fail Refused { message: "the grid and the list would both go to standard output" }
-  }
+  check_apart_from_streams(out)
 
   text = io.read_text(plan_path)
   plan = plan_text.parse(text) catch e { fail Refused { message: "{e}" } }
@@ -142,9 +140,21 @@ fn list_racks(plan: Plan, filled: Grid, threshold: F64) {
 
 fn warn(message: Str) { Log.line("heatmap: {system.unquoted_line(message)}") }
 
-// A file or a pipe can't take both the grid and the list. A device such as /dev/null keeps neither.
-fn collides_with_list(out: Path) -> Bool {
-  io.is_same_file(out, "/dev/stdout") and io.stat(out)?.kind != :char_device
+fn check_apart_from_streams(out: Path) {
+  message = match (collides(out, "/dev/stdout"), collides(out, "/dev/stderr")) {
+    (false, false) => return
+    (true, false) => "the grid and the list would both go to standard output"
+    (false, true) => "the grid and the warnings would both go to standard error"
+    (true, true) =>
+      "the grid and the list would both go to standard output, which is also standard error"
+  }
+
+  fail Refused { message }
+}
+
+// A file or a pipe can't take both the grid and a stream. A device such as /dev/null keeps neither.
+fn collides(out: Path, stream: Path) -> Bool {
+  io.is_same_file(out, stream) and io.stat(out)?.kind != :char_device
 }
 
 fn compare(before_path: Path, after_path: Path, options: CompareOptions) {
