@@ -30,10 +30,13 @@ def make_probes(exhaust):
     """Gives each probe's place, its reading, and the millimeter of Y that it touches."""
     rng, probes = random.Random(1), []
     for row, top in enumerate(RACK_ROWS):
-        faces = [(top, top - 1), (top + 1200, top + 1200)]
-        (front, inside), (back, behind) = faces if row % 2 else faces[::-1]
+        faces = [(top, top - 1, -1), (top + 1200, top + 1200, 1)]
+        (front, inside, outward), (back, behind, _) = faces if row % 2 else faces[::-1]
         for x in RACK_COLUMNS[::4]:
-            probes.append((x + 300, front, rng.randrange(18, 32), inside))
+            # Some hang off the face, and some are near the next rack too.
+            along, off = rng.choice([300, 499, 500]), outward * rng.choice([0, 0, 20, 100, 101])
+            touched = front + off if off else inside
+            probes.append((x + along, front + off, rng.randrange(18, 32), touched))
             probes.append((x + 300, back, exhaust, behind))
     return probes
 
@@ -78,13 +81,17 @@ under = {
     for name, x, y in RACKS
 }
 covered = set().union(*under.values())
-cell_of_probe = {(x, y): at for at, (x, y, _, _) in probe_in.items()}
 
 hot, unchecked = [], []
 for name, x, y in RACKS:
     beside = {at + step for at in under[name] for step in (-1, 1, -COLUMNS, COLUMNS)} - covered
-    on_edge = {cell_of_probe.get((x + 300, face)) for face in (y, y + 1200)}
-    inlets = sorted(at for at in beside | on_edge if at in aisle_of)
+    near = {
+        at
+        for at, (px, py, _, _) in probe_in.items()
+        if x - 100 <= px <= x + 700 and y - 100 <= py <= y + 1300
+    }
+    touching = [aisle for aisle, top in AISLES.items() if y - 1200 <= top <= y + 1200]
+    inlets = sorted(at for at in beside | near if aisle_of.get(at) in touching)
     if not inlets:
         unchecked.append(name)
     elif cells[at := max(inlets, key=cells.__getitem__)] > half(THRESHOLD):
