@@ -1,8 +1,7 @@
 # Notes
 
 ## Open questions about the spec
-- May a dead probe in an aisle take a reading from outside that aisle? The ticket for dead probes says the nearest live probe, but rule 10 says that no outside reading ever changes an aisle's cells, and the ticket doesn't lift that. The nearest is often just through the rack, in the hot aisle or the next cold one, so it could list a cool rack or hide a hot one. Rule 10 is kept: such a probe takes the nearest live probe in its own aisle.
-- Should one aisle whose probes are all dead stop the whole map? It does, as an aisle with no probe does. Rule 10 leaves it no reading to take, and rule 4 doesn't let its cells go without a value. To get a map meanwhile, comment out that `aisle` line. Its probes then take the nearest live reading anywhere, and racks that face no other aisle are named as unchecked.
+None.
 
 ## Rules that must always hold
 1. No cell is colder than the coldest probe or hotter than the hottest, once those are rounded to half precision.

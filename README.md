@@ -108,7 +108,7 @@ A probe belongs to the aisle that it stands in. On an aisle's edge it takes the 
 
 A dead probe takes the reading of the nearest live probe, in a straight line between their positions. Of equally near ones, it takes the first in the plan. It then counts as any other probe, for its cell, the weighting and the rack list. Standard error names each dead probe and its stand-in, with or without `--racks`.
 
-A dead probe in an aisle looks only in that aisle, even if a probe outside is nearer, since no outside reading may change an aisle's cells. One that's in no aisle looks everywhere. A plan is refused if all of its probes are dead, or all of one aisle's.
+A dead probe in an aisle looks only in that aisle, even if a probe outside is nearer, since no outside reading may change an aisle's cells. One that's in no aisle looks everywhere. A plan is refused if all of its probes are dead, or all of one aisle's. To get a map meanwhile, comment out that `aisle` line. Its probes then take the nearest live reading anywhere, and racks that no other aisle touches are named as unchecked.
 
 ## The rack list
 
@@ -199,7 +199,7 @@ The proofs cover which cells, racks and probes are chosen for a list or a warnin
 - The command line and the exit codes, that a run does save and print, the text of the lists, and that standard error names each dead probe and its stand-in, each unused probe, each probe that takes an aisle's cell and each unchecked rack, before the list.
 - That a probe in no aisle leaves the rack list as it was, unless it's named as taking a cell. Random halls are listed with and without such probes.
 - That a plan with no aisles gives the same grid and list as it did before there were aisles. The earlier tests still pass, and the two versions were compared once, by hand, on random plans.
-- That a plan with no dead probe gives the same grid, list of cells and exit code as it did before probes could be dead. That was checked in the same two ways.
+- That a plan with no dead probe gives the same grid, list of cells and exit code as it did before probes could be dead, unless `--out` is refused. That was checked in the same two ways.
 - That `compare` opens grids of more than 100,000,000 cells.
 - That the grid never lands in the same file or pipe as the list or the warnings.
 - That a crash, a failing disk or a second run leaves a whole grid file, either the old or the new.
