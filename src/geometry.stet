@@ -5,7 +5,7 @@
 pub const max_length = (1 << 31) - 1
 
 // No machine could address more. `fill` has a lower limit, but older grid files may be past that.
-const max_cells = 1 << 46
+const max_layout_cells = 1 << 46
 
 pub type Meters = Decimal(3)
 
@@ -33,9 +33,13 @@ pub fn Rectangle.covers(self, square: Point) -> Bool {
   @x <= square.x < @x + @width and @y <= square.y < @y + @depth
 }
 
-// The position is inside the rectangle or on its edge, corners included, once each side has been
-// moved out by the margin.
-pub fn Rectangle.reaches(self, position: Point, margin: Offset = 0) -> Bool {
+// The position is inside the rectangle or on its edge, corners included.
+pub fn Rectangle.encloses(self, position: Point) -> Bool {
+  @x <= position.x <= @x + @width and @y <= position.y <= @y + @depth
+}
+
+// The position is at most the margin away from the rectangle in X, and at most that in Y.
+pub fn Rectangle.has_nearby(self, position: Point, margin: Offset) -> Bool {
   @x - margin <= position.x <= @x + @width + margin
     and @y - margin <= position.y <= @y + @depth + margin
 }
@@ -70,7 +74,7 @@ pub fn read_length(meters: Str) -> Offset? { Offset.of((try Meters.read(meters))
 
 // Cells are numbered a row at a time, from the floor's corner.
 pub data Layout { columns: Extent, rows: Extent, cell_size: Extent }
-  where columns * rows <= max_cells
+  where columns * rows <= max_layout_cells
 
 pub Layout is Shown {
   fn text(self) -> Text {
@@ -79,7 +83,7 @@ pub Layout is Shown {
 }
 
 pub fn Layout.of(columns: Extent, rows: Extent, cell_size: Extent) -> Layout? {
-  if columns * rows > max_cells { return none }
+  if columns * rows > max_layout_cells { return none }
   Layout { columns, rows, cell_size }
 }
 
@@ -90,7 +94,7 @@ pub fn cells_to_cover(width: Extent, depth: Extent, cell_size: Extent) -> Int {
 
 // Returns the fewest cells that cover a floor.
 pub fn Layout.covering(width: Extent, depth: Extent, cell_size: Extent) -> Layout {
-  require cells_to_cover(width, depth, cell_size) <= max_cells
+  require cells_to_cover(width, depth, cell_size) <= max_layout_cells
 
   claim result.cell_size == cell_size
     and (result.columns - 1) * cell_size < width <= result.columns * cell_size

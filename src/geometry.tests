@@ -37,3 +37,10 @@ test "an area that has no cell's center has no cells around it" {
   expect cells_around(51, 0, 99, 300) == [] and cells_around(0, 51, 400, 99) == []
   expect cells_around(150, 150, 1, 1) == [1, 4, 6, 9]
 }
+
+test "a rectangle encloses its edge, and a margin goes on past that" {
+  area = Rectangle { x: 10, y: 20, width: 5, depth: 5 }
+  (x, y) = (each(0..30), each(10..40))
+  expect area.encloses(Point { x, y }) == (10 <= x <= 15 and 20 <= y <= 25)
+  expect area.has_nearby(Point { x, y }, 3) == (7 <= x <= 18 and 17 <= y <= 28)
+}

@@ -57,7 +57,7 @@ pub fn ModelArea.has_nearby(self, probe: ModelProbe) -> Bool {
   (probe.x - x).abs() <= 100 and (probe.y - y).abs() <= 100
 }
 
-pub fn ModelArea.meets(self, other: ModelArea) -> Bool {
+pub fn ModelArea.overlaps(self, other: ModelArea) -> Bool {
   for y in @y..@y + @depth {
     for x in @x..@x + @width {
       if other.has(F64(x) + 0.5, F64(y) + 0.5) { return true }
@@ -158,7 +158,7 @@ pub fn random_hall(edit rng: random.Rng, size: Int) -> Model {
   for _ in 0..12 {
     aisle = random_area(edit rng, model, 16)
     if model.probes_in(aisle).is_empty() { continue }
-    if not model.aisles.any(other => other.meets(aisle)) { model.aisles.push(aisle) }
+    if not model.aisles.any(other => other.overlaps(aisle)) { model.aisles.push(aisle) }
   }
 
   model

@@ -10,7 +10,7 @@ import ./stand_ins { as_written }
 import ./weighting { Field }
 
 // A slip in the cell size could otherwise ask for all of the machine's memory.
-const max_cells = 100_000_000
+const max_filled_cells = 100_000_000
 
 pub data SharedCell { first: Text, second: Text, column: Int, row: Int }
 pub type Refused = shared_cell(SharedCell) | too_many_cells(Int)
@@ -21,7 +21,7 @@ Refused is Shown {
       :shared_cell(SharedCell { first, second, column, row }) =>
         "probes {first} and {second} are both in the cell at column {column}, row {row}"
       :too_many_cells(count) =>
-        "the grid would have {count} cells, and the limit is {max_cells}; use a larger cell"
+        "the grid would have {count} cells, and the limit is {max_filled_cells}; use a larger cell"
     }
   }
 }
@@ -48,7 +48,7 @@ pub fn fill(plan: Plan, cell_size: Extent) -> Grid fails Refused {
   // That cell has the probe's position inside it or on its edge, so a reading is never misplaced.
   claim if succeeds {
     every probe in plan.probes {
-      reaches(result.layout, result.layout.cell_at(probe.square), probe.position)
+      is_in_or_on_cell(result.layout, result.layout.cell_at(probe.square), probe.position)
     }
   }
 
@@ -99,7 +99,7 @@ pub fn fill(plan: Plan, cell_size: Extent) -> Grid fails Refused {
   claim if succeeds { fits(plan, result) }
 
   cell_count = geometry.cells_to_cover(plan.floor.width, plan.floor.depth, cell_size)
-  if cell_count > max_cells { fail :too_many_cells(cell_count) }
+  if cell_count > max_filled_cells { fail :too_many_cells(cell_count) }
 
   layout = Layout.covering(plan.floor.width, plan.floor.depth, cell_size)
   probe_cells = plan.probes.map(probe => layout.cell_at(probe.square))
@@ -180,7 +180,7 @@ spec fn has_shared_cell(probes: [Probe], cell_size: Extent) -> Bool {
 }
 
 // The position is inside the cell, or on its edge.
-spec fn reaches(layout: Layout, cell: Size, position: Point) -> Bool {
+spec fn is_in_or_on_cell(layout: Layout, cell: Size, position: Point) -> Bool {
   0 <= position.x - cell % layout.columns * layout.cell_size <= layout.cell_size
     and 0 <= position.y - cell / layout.columns * layout.cell_size <= layout.cell_size
 }
@@ -226,7 +226,8 @@ fn aisle_fields(plan: Plan, cell_size: Extent) -> List<AisleField> {
 
 // Returns each cell's value as if no probe were in it.
 fn interpolate(floor: Floor, field: Field, aisles: [AisleField], layout: Layout) -> List<F16> {
-  proved require geometry.cells_to_cover(floor.width, floor.depth, layout.cell_size) <= max_cells
+  proved require geometry.cells_to_cover(floor.width, floor.depth, layout.cell_size)
+    <= max_filled_cells
   proved require Layout.covering(floor.width, floor.depth, layout.cell_size) == layout
   proved require are_apart(aisles)
   claim result.size == layout.cell_count()

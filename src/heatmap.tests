@@ -127,7 +127,7 @@ fn check_against(take model: Model, size: CellSize) {
   // So are aisles that overlap, and then those that have no probe.
   var apart = List<ModelArea>()
   for aisle in model.aisles {
-    if not apart.any(other => other.meets(aisle)) { apart.push(aisle) }
+    if not apart.any(other => other.overlaps(aisle)) { apart.push(aisle) }
   }
 
   if apart != model.aisles {

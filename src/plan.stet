@@ -17,7 +17,7 @@ pub data Zone { name: Text, area: Rectangle }
 pub data Probe {
   name: Text,
   position: Point,
-  // The square millimeter of open floor that it touches, which decides its cell and aisle.
+  // The square millimeter of open floor beside it, which decides its cell and aisle.
   square: Point,
   reading: Reading,
   stand_in: Text? = none,  // If it's dead, the name of the live probe whose reading it has.
@@ -110,13 +110,13 @@ pub fn Probe.rounded_reading(self) -> F16 {
 pub fn Floor.has(self, square: Point) -> Bool { 0 <= square.x < @width and 0 <= square.y < @depth }
 
 pub fn Floor.is_open(self, square: Point) -> Bool {
-  // A square is open exactly when it's inside the walls, and no rack is over it.
+  // A square is open exactly when it's inside the walls, and no obstacle is over it.
   claim result
-    == (0 <= square.x < @width and 0 <= square.y < @depth and every rack in @obstacles {
-      square.x < rack.x
-        or square.x - rack.x >= rack.width
-        or square.y < rack.y
-        or square.y - rack.y >= rack.depth
+    == (0 <= square.x < @width and 0 <= square.y < @depth and every obstacle in @obstacles {
+      square.x < obstacle.x
+        or square.x - obstacle.x >= obstacle.width
+        or square.y < obstacle.y
+        or square.y - obstacle.y >= obstacle.depth
     })
 
   @has(square) and not @obstacles.any(obstacle => obstacle.covers(square))
@@ -127,11 +127,11 @@ pub fn Floor.is_open(self, square: Point) -> Bool {
 pub fn Floor.open_square_at(self, position: Point) -> Point? {
   require position.x >= 0, position.y >= 0
 
-  // There's no square only if no open floor touches the position.
+  // There's no square only if none of those that meet at the position is open.
   claim if result is some(square) {
     @is_square_for(position, square)
   } else {
-    every square: Point { not (touches(square, position) and @is_open(square)) }
+    every square: Point { not (has_corner_at(square, position) and @is_open(square)) }
   }
 
   for (back_x, back_y) in [(0, 0), (1, 0), (0, 1), (1, 1)] {
@@ -142,16 +142,15 @@ pub fn Floor.open_square_at(self, position: Point) -> Point? {
   none
 }
 
-// Of the open squares that touch a position, it's the one with the highest y, and then x.
+// Of the open squares that meet at a position, it's the one with the highest y, and then x.
 pub spec fn Floor.is_square_for(self, position: Point, square: Point) -> Bool {
-  touches(square, position) and @is_open(square) and every other: Point {
-    if touches(other, position) and @is_open(other) {
+  has_corner_at(square, position) and @is_open(square) and every other: Point {
+    if has_corner_at(other, position) and @is_open(other) {
       other.y < square.y or (other.y == square.y and other.x <= square.x)
     }
   }
 }
 
-// The position is one of the square's corners.
-pub spec fn touches(square: Point, position: Point) -> Bool {
+pub spec fn has_corner_at(square: Point, position: Point) -> Bool {
   square.x <= position.x <= square.x + 1 and square.y <= position.y <= square.y + 1
 }

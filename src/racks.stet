@@ -104,7 +104,7 @@ spec fn is_on_edge_only(plan: Plan, probe: Probe) -> Bool {
 
 fn is_stray(plan: Plan, probe: Probe) -> Bool {
   plan.aisle_at(probe.square) is none
-    and plan.aisles.any(aisle => aisle.area.reaches(probe.position))
+    and plan.aisles.any(aisle => aisle.area.encloses(probe.position))
 }
 
 // A cell goes with its probe, so a probe outside an aisle can take one of that aisle's inlet cells.
@@ -278,7 +278,8 @@ fn inlets(plan: Plan, grid: Grid, probe_in_cell: Map<Size, Size>, rack: Rectangl
         })
     }
 
-    if rack.reaches(probe.position, probe_margin) and plan.aisle_at(probe.square) is some(aisle) {
+    if rack.has_nearby(probe.position, probe_margin)
+        and plan.aisle_at(probe.square) is some(aisle) {
       found.push(Inlet { cell: grid.layout.cell_at(probe.square), aisle })
     }
   }
