@@ -3,7 +3,8 @@ import half { F16 }
 import ./geometry { Extent }
 import ./grid { Grid, is_increasing, no_value }
 import ./heatmap
-import ./plan { Plan, Reading }
+import ./plan { Plan }
+import ./probe { Reading }
 
 // Returns the numbers of the cells above the threshold, in order. It goes by the rounded values, so
 // that the list agrees with the grid file. The threshold is rounded too, or else a reading that

@@ -1,6 +1,6 @@
 // A plain model of a hall, for tests to compare the program with.
 import random
-import ./plan { Reading }
+import ./probe { Reading }
 
 pub data ModelArea { x: Int, y: Int, width: Int, depth: Int }
 pub data ModelProbe { x: Int, y: Int, reading: Reading, is_dead: Bool = false }

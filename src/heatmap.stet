@@ -4,10 +4,12 @@ part proofs/heatmap
 import half { F16 }
 import ./geometry { Extent, Layout, Point, Rectangle, centers_before }
 import ./grid { Grid, no_value }
-import ./plan { Floor, Plan, Probe, Zone }
+import ./plan { Floor, Plan }
+import ./probe { Probe }
 import ./repeats
 import ./stand_ins { as_written }
 import ./weighting { Field }
+import ./zones { Zone }
 
 // A slip in the cell size could otherwise ask for all of the machine's memory.
 const max_filled_cells = 100_000_000

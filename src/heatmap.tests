@@ -1,6 +1,6 @@
 import ./halls { Model, ModelArea, ModelProbe }
-import ./plan { Reading }
 import ./plan_text
+import ./probe { Reading }
 
 fn picture(plan: Str, cell_size: Extent) -> Text {
   filled = fill(plan_text.parse(plan), cell_size)

@@ -1,27 +1,15 @@
 // A floor plan: the floor, what blocks it, its cold aisles, and the probes with their latest
 // readings.
-import half { F16 }
-import ./geometry { Extent, Point, Rectangle }
-import ./repeats
-import ./stand_ins
+part proofs/plan
 
-// A temperature that a half float can hold.
-pub type Reading = F64 where -65_504.0 <= it <= 65_504.0
+import ./geometry { Extent, Point, Rectangle, squared_gap }
+import ./probe { Probe }
+import ./repeats
+import ./stand_ins { PlacedProbe, are_filled_in, as_written, is_stand_in, may_stand_in }
+import ./zones { Zone, are_separate }
 
 pub data Floor { width: Extent, depth: Extent, obstacles: List<Rectangle> = [] }
   where every obstacle in obstacles { obstacle.is_within(width, depth) }
-
-// A named part of the floor.
-pub data Zone { name: Text, area: Rectangle }
-
-pub data Probe {
-  name: Text,
-  position: Point,
-  // The square millimeter of open floor beside it, which decides its cell and aisle.
-  square: Point,
-  reading: Reading,
-  stand_in: Text? = none,  // If it's dead, the name of the live probe whose reading it has.
-}
 
 pub type Plan {
   pub readonly floor: Floor,
@@ -38,20 +26,11 @@ pub type Plan {
   // No two aisles overlap or have one name, and each has a probe.
   claim are_sound_aisles(@aisles, @probes)
   // Each dead probe has the reading of the nearest live one, within its aisle if it's in one.
-  claim stand_ins.are_filled_in(@probes, @aisles)
+  claim are_filled_in(@probes, @aisles)
 
 pub spec fn are_sound_aisles(aisles: [Zone], probes: [Probe]) -> Bool {
   are_separate(aisles) and every aisle in aisles {
     any probe in probes { aisle.area.covers(probe.square) }
-  }
-}
-
-pub spec fn are_separate(aisles: [Zone]) -> Bool {
-  every second in 0..aisles.size {
-    every first in 0..second {
-      aisles[first].name != aisles[second].name
-        and not aisles[first].area.overlaps(aisles[second].area)
-    }
   }
 }
 
@@ -65,7 +44,7 @@ pub fn Plan.new(
   proved require repeats.are_distinct(probes.map(probe => probe.name))
   proved require every rack in racks { floor.obstacles.has(rack.area) }
   proved require are_sound_aisles(aisles, probes)
-  proved require stand_ins.are_filled_in(probes, aisles)
+  proved require are_filled_in(probes, aisles)
   claim result.floor == floor and identical(result.probes, probes)
   claim result.racks == racks and result.aisles == aisles
 
@@ -96,15 +75,6 @@ pub fn Plan.probes_in(self, aisle: Zone) -> List<Probe> {
   claim never panics
 
   @probes.filter(probe => probe.is_in(aisle))
-}
-
-pub fn Probe.is_in(self, aisle: Zone) -> Bool { aisle.area.covers(@square) }
-
-pub fn Probe.rounded_reading(self) -> F16 {
-  claim result.to_f32().is_finite()
-
-  prove F32(@reading).abs() <= 65_504.0
-  F16.from_f64(@reading)
 }
 
 pub fn Floor.has(self, square: Point) -> Bool { 0 <= square.x < @width and 0 <= square.y < @depth }

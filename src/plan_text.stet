@@ -6,9 +6,11 @@
 //   aisle NAME X Y WIDTH DEPTH      a cold aisle
 //   probe NAME X Y READING          the reading is a number, or the word dead
 import ./geometry { Extent, Offset, Point, Rectangle }
-import ./plan { Floor, Plan, Reading, Zone }
+import ./plan { Floor, Plan }
+import ./probe { Reading }
 import ./repeats
 import ./stand_ins { PlacedProbe }
+import ./zones { Zone, are_separate }
 
 pub table Mistake | message: Str {
   unknown_line    | "expected floor, rack, blocked, aisle or probe"
@@ -165,7 +167,7 @@ fn place(line: ProbeLine, floor: Floor) -> PlacedProbe fails Refused {
 
 fn check_aisles(lines: [AisleLine], probes: [PlacedProbe]) fails Refused {
   claim succeeds
-    == (plan.are_separate(lines.map(line => line.aisle)) and every line in lines {
+    == (are_separate(lines.map(line => line.aisle)) and every line in lines {
       any probe in probes { probe.is_live() and line.aisle.area.covers(probe.square) }
     })
 

@@ -1,4 +1,4 @@
-import ./plan { Probe }
+import ./probe { Probe }
 
 const sample = """
   # Hall 2

@@ -6,7 +6,8 @@ import ./alarms
 import ./geometry { Extent, Layout, Point, Rectangle }
 import ./grid { Grid, no_value }
 import ./heatmap
-import ./plan { Plan, Probe, Reading }
+import ./plan { Plan }
+import ./probe { Probe, Reading }
 
 // A probe may hang this many millimeters off a rack, in X and in Y, and still count for it.
 const probe_margin = 100

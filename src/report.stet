@@ -4,9 +4,11 @@ import half { F16 }
 import parallel
 import ./geometry { Layout, Meters }
 import ./grid { Grid }
-import ./plan { Plan, Probe, Zone }
+import ./plan { Plan }
+import ./probe { Probe }
 import ./racks { HotRack }
 import ./warming
+import ./zones { Zone }
 
 // Three decimals tell any two half floats apart, from 2 degrees up.
 const decimals = 3

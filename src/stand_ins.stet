@@ -1,10 +1,7 @@
 // Finds the live probe that stands in for a dead one.
-part proofs/stand_ins
-
-import half { F16 }
-import ./geometry { Extent, Point, squared_gap }
-import ./heatmap
-import ./plan { Plan, Probe, Reading, Zone, are_separate }
+import ./geometry { Point, squared_gap }
+import ./probe { Probe, Reading }
+import ./zones { Zone, are_separate }
 
 // A probe that has its place on the floor, but has no reading if it's dead.
 pub data PlacedProbe { name: Text, position: Point, square: Point, reading: Reading? }
@@ -56,7 +53,12 @@ pub spec fn as_written(probe: Probe) -> PlacedProbe {
 }
 
 // Of the probes that may stand in, it's the nearest, and the first of equals.
-spec fn is_stand_in(index: Int, dead: PlacedProbe, probes: [PlacedProbe], aisles: [Zone]) -> Bool {
+pub spec fn is_stand_in(
+  index: Int,
+  dead: PlacedProbe,
+  probes: [PlacedProbe],
+  aisles: [Zone],
+) -> Bool {
   0 <= index < probes.size
     and may_stand_in(probes[index], dead, aisles)
     and every at, other in probes {
@@ -70,7 +72,7 @@ spec fn is_stand_in(index: Int, dead: PlacedProbe, probes: [PlacedProbe], aisles
     }
 }
 
-spec fn may_stand_in(probe: PlacedProbe, dead: PlacedProbe, aisles: [Zone]) -> Bool {
+pub spec fn may_stand_in(probe: PlacedProbe, dead: PlacedProbe, aisles: [Zone]) -> Bool {
   probe.reading is not none and every aisle in aisles {
     if aisle.area.covers(dead.square) { aisle.area.covers(probe.square) }
   }

@@ -1,6 +1,7 @@
 import random
-import ./geometry { Rectangle, max_length }
+import ./geometry { Extent, Rectangle, max_length }
 import ./halls { Model, random_hall }
+import ./heatmap
 import ./plan_text
 import ./racks
 

@@ -3,7 +3,7 @@
 import half { F16 }
 import ./geometry { Extent }
 import ./grid { no_value }
-import ./plan { Probe }
+import ./probe { Probe }
 
 // How many neighboring cells are worked out side by side.
 const lanes = 32

@@ -1,5 +1,5 @@
 import ./geometry { Point }
-import ./plan { Reading }
+import ./probe { Reading }
 
 fn probe_at(x: Int, y: Int, reading: Reading) -> Probe {
   Probe { name: "p", position: Point { x, y }, square: Point { x, y }, reading }

@@ -1,5 +1,23 @@
-// What follows for aisles from the claims on `fill`.
+// What follows for dead probes and aisles from the claims on `fill`.
 part of heatmap
+
+// A dead probe's cell holds the rounded reading of the live probe that it names, and that one is in
+// its aisle, if it has one.
+pub proof fn shows_live_reading(plan: Plan, cell_size: Extent, dead: Size) {
+  require dead < plan.probes.size, plan.probes[dead].stand_in is not none
+
+  claim if fill(plan, cell_size) returns filled {
+    any live in plan.probes {
+      live.stand_in is none
+        and plan.probes[dead].stand_in == live.name
+        and filled.cells[filled.layout.cell_at(plan.probes[dead].square)]
+          == F16.from_f64(live.reading)
+        and every aisle in plan.aisles {
+          if aisle.area.covers(plan.probes[dead].square) { aisle.area.covers(live.square) }
+        }
+    }
+  }
+}
 
 // No cell of an aisle is colder than all of that aisle's probes, or hotter than all of them.
 pub proof fn keeps_aisle_in_range(plan: Plan, aisle: Zone, cell_size: Extent, at: Size) {
@@ -28,7 +46,7 @@ pub proof fn ignores_outside_readings(a: Plan, b: Plan, aisle: Zone, cell_size: 
     first.cells[at] == second.cells[at]
   }
 
-  stand_ins.takes_nothing_from_outside(a, b, aisle)
+  plan.takes_nothing_from_outside(a, b, aisle)
   comes_from_aisle(a, aisle, cell_size, at)
   comes_from_aisle(b, aisle, cell_size, at)
 }

@@ -1,23 +1,5 @@
-// What follows from the rule for stand-ins.
-part of stand_ins
-
-// A dead probe's cell holds the rounded reading of the live probe that it names, and that one is in
-// its aisle, if it has one.
-pub proof fn shows_live_reading(plan: Plan, cell_size: Extent, dead: Size) {
-  require dead < plan.probes.size, plan.probes[dead].stand_in is not none
-
-  claim if heatmap.fill(plan, cell_size) returns filled {
-    any live in plan.probes {
-      live.stand_in is none
-        and plan.probes[dead].stand_in == live.name
-        and filled.cells[filled.layout.cell_at(plan.probes[dead].square)]
-          == F16.from_f64(live.reading)
-        and every aisle in plan.aisles {
-          if aisle.area.covers(plan.probes[dead].square) { aisle.area.covers(live.square) }
-        }
-    }
-  }
-}
+// What follows for a plan from the rule for stand-ins.
+part of plan
 
 // What the plan says of an aisle's own probes decides the readings that its dead ones take.
 pub proof fn takes_nothing_from_outside(a: Plan, b: Plan, aisle: Zone) {
