@@ -43,7 +43,7 @@ pub fn fill(plan: Plan, cell_size: Extent) -> Grid fails Refused {
   // A probe's cell holds its reading, rounded to half precision.
   claim if succeeds {
     every probe in plan.probes {
-      result.cells[result.layout.cell_at(probe.square)] == F16.from_f64(probe.reading)
+      result.cells[result.layout.cell_at(probe.square)] == F16.from_f64(probe.reading())
     }
   }
 
@@ -203,6 +203,7 @@ spec fn is_between_readings(cell: F16, probes: [Probe]) -> Bool {
 
 fn set_probe_cells(probes: [Probe], probe_cells: [Size], edit cells: [F16]) {
   proved require probe_cells.size == probes.size and repeats.are_distinct(probe_cells)
+  proved require every probe in probes { probe.has_reading() }
   proved require every at in probe_cells { at < cells.size }
 
   claim every index, probe in probes { cells[probe_cells[index]] == probe.rounded_reading() }

@@ -118,7 +118,7 @@ fn fill(plan_path: Path, options: FillOptions) {
 
 fn name_dead_probes(plan: Plan) {
   for probe in plan.probes {
-    if probe.stand_in is some(stand_in) { warn(report.dead_warning(probe, stand_in)) }
+    if probe.state is :dead(some(stand_in)) { warn(report.dead_warning(probe, stand_in)) }
   }
 }
 

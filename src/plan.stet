@@ -5,7 +5,7 @@ part proofs/plan
 import ./geometry { Extent, Point, Rectangle, squared_gap }
 import ./probe { Probe }
 import ./repeats
-import ./stand_ins { PlacedProbe, are_filled_in, as_written, is_stand_in, may_stand_in }
+import ./stand_ins { are_filled_in, as_written, is_stand_in, may_stand_in }
 import ./zones { Zone, are_separate }
 
 pub data Floor { width: Extent, depth: Extent, obstacles: List<Rectangle> = [] }
@@ -26,6 +26,7 @@ pub type Plan {
   // No two aisles overlap or have one name, and each has a probe.
   claim are_sound_aisles(@aisles, @probes)
   // Each dead probe has the reading of the nearest live one, within its aisle if it's in one.
+  claim every probe in @probes { probe.has_reading() }
   claim are_filled_in(@probes, @aisles)
 
 pub spec fn are_sound_aisles(aisles: [Zone], probes: [Probe]) -> Bool {

@@ -7,9 +7,9 @@
 //   probe NAME X Y READING          the reading is a number, or the word dead
 import ./geometry { Extent, Offset, Point, Rectangle }
 import ./plan { Floor, Plan }
-import ./probe { Reading }
+import ./probe { Probe, Reading, State }
 import ./repeats
-import ./stand_ins { PlacedProbe }
+import ./stand_ins
 import ./zones { Zone, are_separate }
 
 pub table Mistake | message: Str {
@@ -61,8 +61,8 @@ Refused is Shown {
   }
 }
 
-// A probe that can't be placed until all of the racks are known. A dead one has no reading.
-type ProbeLine { number: Int, name: Text, position: Point, reading: Reading? }
+// Until all of the racks are known, the probe's square is just the one that begins at its position.
+type ProbeLine { number: Int, probe: Probe }
 
 type Draft {
   floor: Floor? = none,
@@ -89,9 +89,9 @@ pub fn parse(text: Str) -> Plan fails Refused {
   }
 
   floor = draft.floor else fail :no_probes
-  if repeats.first_repeat(draft.probes.map(line => line.name)) is some((first, second)) {
+  if repeats.first_repeat(draft.probes.map(line => line.probe.name)) is some((first, second)) {
     fail :repeated_name(RepeatedName {
-      name: draft.probes[first].name,
+      name: draft.probes[first].probe.name,
       first_line: draft.probes[first].number,
       second_line: draft.probes[second].number,
     })
@@ -125,7 +125,7 @@ fn Draft.add(edit self, number: Int, words: [Str]) fails Mistake {
     }
     "blocked" => floor.obstacles.push(read_zone(words, floor, :bad_obstacle).area)
     "aisle" => @aisles.push(AisleLine { number, aisle: read_zone(words, floor, :bad_aisle) })
-    "probe" => @probes.push(read_probe(number, words, floor))
+    "probe" => @probes.push(ProbeLine { number, probe: read_probe(words, floor) })
     else => fail :unknown_line
   }
 }
@@ -143,29 +143,26 @@ fn read_zone(words: [Str], floor: Floor, wrong_form: Mistake) -> Zone fails Mist
   Zone { name, area }
 }
 
-fn read_probe(number: Int, words: [Str], floor: Floor) -> ProbeLine fails Mistake {
+fn read_probe(words: [Str], floor: Floor) -> Probe fails Mistake {
   [_, name, x, y, degrees] = words else fail :bad_probe
   position = Point { x: read_offset(x), y: read_offset(y) }
   if position.x > floor.width or position.y > floor.depth { fail :off_floor }
-  if degrees == "dead" { return ProbeLine { number, name, position, reading: none } }
-  reading = read_reading(degrees) else fail :bad_reading
-  ProbeLine { number, name, position, reading }
+  state = read_state(degrees) else fail :bad_reading
+  Probe { name, position, square: position, state }
 }
 
-fn place(line: ProbeLine, floor: Floor) -> PlacedProbe fails Refused {
+fn place(line: ProbeLine, floor: Floor) -> Probe fails Refused {
   // A probe keeps the name, the position and the reading that its line gives.
   claim if succeeds {
-    result.name == line.name
-      and result.position == line.position
-      and identical(result.reading, line.reading)
-      and floor.is_square_for(line.position, result.square)
+    identical(result, Probe { ..line.probe, square: result.square })
+      and floor.is_square_for(line.probe.position, result.square)
   }
 
-  square = floor.open_square_at(line.position) else fail :at_line(line.number, :buried_probe)
-  PlacedProbe { name: line.name, position: line.position, square, reading: line.reading }
+  square = floor.open_square_at(line.probe.position) else fail :at_line(line.number, :buried_probe)
+  Probe { ..line.probe, square }
 }
 
-fn check_aisles(lines: [AisleLine], probes: [PlacedProbe]) fails Refused {
+fn check_aisles(lines: [AisleLine], probes: [Probe]) fails Refused {
   claim succeeds
     == (are_separate(lines.map(line => line.aisle)) and every line in lines {
       any probe in probes { probe.is_live() and line.aisle.area.covers(probe.square) }
@@ -189,7 +186,10 @@ fn check_aisles(lines: [AisleLine], probes: [PlacedProbe]) fails Refused {
   }
 }
 
-fn read_reading(word: Str) -> Reading? { Reading.of(try word.to_float()) }
+fn read_state(word: Str) -> State? {
+  if word == "dead" { return :dead(none) }
+  :live(try Reading.of(try word.to_float()))
+}
 
 fn read_offset(word: Str) -> Offset fails Mistake {
   geometry.read_length(word) else fail :bad_length

@@ -25,7 +25,7 @@ test "a plan with every kind of line" {
 
   position = Point { x: 1500, y: 1200 }
   square = Point { x: 1500, y: 1199 }
-  expect plan.probes == [Probe { name: "inlet", position, square, reading: 22.4 }]
+  expect plan.probes == [Probe { name: "inlet", position, square, state: :live(22.4) }]
 }
 
 fn mistake_in(line: Str) -> Mistake? {
@@ -128,7 +128,7 @@ test "wherever a plan is cut, it's refused or it has just the lines before the c
       } else if index == 0 {
         expect parse(text) fails :no_probes
       } else {
-        expect parse(text).probes.map(probe => F64(probe.reading)) == readings_so_far[index]
+        expect parse(text).probes.map(probe => F64(probe.reading())) == readings_so_far[index]
       }
     }
   }

@@ -5,7 +5,7 @@ import parallel
 import ./geometry { Layout, Meters }
 import ./grid { Grid }
 import ./plan { Plan }
-import ./probe { Probe }
+import ./probe { Probe, StandIn }
 import ./racks { HotRack }
 import ./warming
 import ./zones { Zone }
@@ -34,8 +34,8 @@ pub fn write_racks<E>(plan: Plan, grid: Grid, listed: [HotRack], write: fn([u8])
   }
 }
 
-pub fn dead_warning(probe: Probe, stand_in: Str) -> Text {
-  "probe {probe.name} is dead, and takes the reading of {stand_in}"
+pub fn dead_warning(probe: Probe, stand_in: StandIn) -> Text {
+  "probe {probe.name} is dead, and takes the reading of {stand_in.name}"
 }
 
 pub fn stray_warning(probe: Probe) -> Text {

@@ -1,64 +1,68 @@
 // Finds the live probe that stands in for a dead one.
 import ./geometry { Point, squared_gap }
-import ./probe { Probe, Reading }
+import ./probe { Probe, StandIn }
 import ./zones { Zone, are_separate }
 
-// A probe that has its place on the floor, but has no reading if it's dead.
-pub data PlacedProbe { name: Text, position: Point, square: Point, reading: Reading? }
-
-pub fn PlacedProbe.is_live(self) -> Bool { @reading is not none }
-
-pub fn PlacedProbe.is_in(self, aisle: Zone) -> Bool { aisle.area.covers(@square) }
-
-// Gives each dead probe the reading of its stand-in.
-pub fn fill_in(probes: [PlacedProbe], aisles: [Zone]) -> List<Probe> {
+// Gives each dead probe its stand-in.
+pub fn fill_in(probes: [Probe], aisles: [Zone]) -> List<Probe> {
   proved require are_separate(aisles) and can_fill_in(probes, aisles)
 
   // Nothing that the plan says of a probe is changed, so a live one keeps its own reading.
   claim result.size == probes.size
-  claim every index, probe in probes { identical(as_written(result[index]), probe) }
+  claim every index, probe in probes { identical(as_written(result[index]), as_written(probe)) }
   claim are_filled_in(result, aisles)
 
-  probes.map(probe => with_reading(probe, probes, aisles))
+  filled = probes.map(probe => with_stand_in(probe, probes, aisles))
+  prove every probe in filled { is_filled_in(probe, probes, aisles) }
+  prove every at, probe in probes {
+    filled[at].name == probe.name
+      and filled[at].position == probe.position
+      and filled[at].square == probe.square
+      and if probe.state is :live(_) {
+        identical(filled[at], probe)
+      } else {
+        filled[at].state is :dead(_)
+      }
+  }
+
+  prove every probe in filled {
+    every index in 0..probes.size {
+      if is_stand_in(index, probe, probes, aisles) { is_stand_in(index, probe, filled, aisles) }
+    }
+  }
+
+  filled
 }
 
 // The hall has a live probe, and so does each aisle.
-pub spec fn can_fill_in(probes: [PlacedProbe], aisles: [Zone]) -> Bool {
-  (any probe in probes { probe.reading is not none }) and every aisle in aisles {
-    any probe in probes {
-      probe.reading is not none and aisle.area.covers(probe.square)
-    }
+pub spec fn can_fill_in(probes: [Probe], aisles: [Zone]) -> Bool {
+  (any probe in probes { probe.state is :live(_) }) and every aisle in aisles {
+    any probe in probes { probe.state is :live(_) and aisle.area.covers(probe.square) }
   }
 }
 
 // Each dead probe has the name and the reading of its stand-in.
 pub spec fn are_filled_in(probes: [Probe], aisles: [Zone]) -> Bool {
-  every probe in probes {
-    probe.stand_in is none or any index, other in probes {
-      is_stand_in(index, as_written(probe), probes.map(as_written), aisles)
-        and probe.stand_in == other.name
-        and identical(probe.reading, other.reading)
-    }
+  every probe in probes { is_filled_in(probe, probes, aisles) }
+}
+
+spec fn is_filled_in(probe: Probe, probes: [Probe], aisles: [Zone]) -> Bool {
+  probe.state is :live(_) or any index, other in probes {
+    is_stand_in(index, probe, probes, aisles)
+      and probe.state is :dead(some(stand_in))
+      and other.state is :live(reading)
+      and stand_in.name == other.name
+      and identical(stand_in.reading, reading)
   }
 }
 
-// It leaves out the reading that a dead probe took.
-pub spec fn as_written(probe: Probe) -> PlacedProbe {
-  PlacedProbe {
-    name: probe.name,
-    position: probe.position,
-    square: probe.square,
-    reading: if probe.stand_in is none { probe.reading } else { none },
-  }
+// It leaves out a dead probe's stand-in.
+pub spec fn as_written(probe: Probe) -> Probe {
+  if probe.state is :live(_) { probe } else { Probe { ..probe, state: :dead(none) } }
 }
 
 // Of the probes that may stand in, it's the nearest, and the first of equals.
-pub spec fn is_stand_in(
-  index: Int,
-  dead: PlacedProbe,
-  probes: [PlacedProbe],
-  aisles: [Zone],
-) -> Bool {
+pub spec fn is_stand_in(index: Int, dead: Probe, probes: [Probe], aisles: [Zone]) -> Bool {
   0 <= index < probes.size
     and may_stand_in(probes[index], dead, aisles)
     and every at, other in probes {
@@ -72,35 +76,29 @@ pub spec fn is_stand_in(
     }
 }
 
-pub spec fn may_stand_in(probe: PlacedProbe, dead: PlacedProbe, aisles: [Zone]) -> Bool {
-  probe.reading is not none and every aisle in aisles {
+pub spec fn may_stand_in(probe: Probe, dead: Probe, aisles: [Zone]) -> Bool {
+  probe.state is :live(_) and every aisle in aisles {
     if aisle.area.covers(dead.square) { aisle.area.covers(probe.square) }
   }
 }
 
-fn with_reading(probe: PlacedProbe, probes: [PlacedProbe], aisles: [Zone]) -> Probe {
+fn with_stand_in(probe: Probe, probes: [Probe], aisles: [Zone]) -> Probe {
   proved require are_separate(aisles) and can_fill_in(probes, aisles)
 
-  claim identical(as_written(result), probe)
-  claim result.stand_in is none or any index, other in probes {
-    is_stand_in(index, probe, probes, aisles)
-      and result.stand_in == other.name
-      and other.reading is some(reading)
-      and identical(result.reading, reading)
-  }
+  claim identical(as_written(result), as_written(probe))
+  claim is_filled_in(result, probes, aisles)
 
-  PlacedProbe { name, position, square, .. } = probe
-  if probe.reading is some(reading) { return Probe { name, position, square, reading } }
+  if probe.is_live() { return probe }
 
   index =
     find_stand_in(probe, probes, aisles) else panic("the hall and each aisle have a live probe")
-  reading = probes[index].reading else panic("a stand-in is live")
-  Probe { name, position, square, reading, stand_in: probes[index].name }
+  stand_in = StandIn { name: probes[index].name, reading: probes[index].reading() }
+  Probe { ..probe, state: :dead(stand_in) }
 }
 
 // Returns the number of the nearest live probe, or of the first of those that are equally near.
 // No reading from outside an aisle may change its cells, so a probe in one looks only there.
-fn find_stand_in(dead: PlacedProbe, probes: [PlacedProbe], aisles: [Zone]) -> Size? {
+fn find_stand_in(dead: Probe, probes: [Probe], aisles: [Zone]) -> Size? {
   proved require are_separate(aisles)
 
   claim if result is some(index) {
@@ -119,11 +117,11 @@ fn find_stand_in(dead: PlacedProbe, probes: [PlacedProbe], aisles: [Zone]) -> Si
       every earlier in probes[..index] { not may_stand_in(earlier, dead, aisles) }
     }
 
-    if not probe.is_live() { continue }
     if home is some(aisle) and not probe.is_in(aisle) { continue }
 
+    // The distance is tested first, since that's quicker when live and dead probes are mixed.
     distance = probe.position.squared_distance_to(dead.position)
-    if nearest is none or distance < least {
+    if (nearest is none or distance < least) and probe.is_live() {
       nearest = index
       least = distance
     }

@@ -5,10 +5,10 @@ import ./heatmap
 import ./plan_text
 import ./racks
 
-fn live(x: Int, y: Int) -> PlacedProbe { PlacedProbe { ..dead(x, y), reading: 20.0 } }
+fn live(x: Int, y: Int) -> Probe { Probe { ..dead(x, y), state: :live(20.0) } }
 
-fn dead(x: Int, y: Int) -> PlacedProbe {
-  PlacedProbe { name: "p", position: Point { x, y }, square: Point { x, y }, reading: none }
+fn dead(x: Int, y: Int) -> Probe {
+  Probe { name: "p", position: Point { x, y }, square: Point { x, y }, state: :dead(none) }
 }
 
 test "the nearest goes by a straight line, and not by the sum or the larger of X and Y" {
@@ -22,7 +22,7 @@ test "of equally near probes, the first stands in" {
 }
 
 test "distances go by positions, and not by the squares that probes touch" {
-  on_face = PlacedProbe { ..live(10, 20), square: Point { x: 10, y: 19 } }
+  on_face = Probe { ..live(10, 20), square: Point { x: 10, y: 19 } }
   expect find_stand_in(dead(10, 10), [live(10, 0), on_face], []) == 0
 }
 
@@ -65,7 +65,8 @@ fn check_against(model: Model, size: Extent) -> Int? {
   var written_in = model
   for index, probe in model.probes {
     stand_in = if probe.is_dead { model.stand_in_for(probe) } else { none }
-    expect plan.probes[index].stand_in == stand_in.map(number => "p{number}")
+    named = if plan.probes[index].state is :dead(found) { found?.name } else { none }
+    expect named == stand_in.map(number => "p{number}")
     written_in.probes[index].reading = model.probes[stand_in else index].reading
     written_in.probes[index].is_dead = false
   }

@@ -38,6 +38,7 @@ pub spec fn Field.is_filled(self, column: Int, row: Size, before: F16, after: F1
 
 pub fn Field.new(probes: [Probe], cell_size: Extent) -> Field {
   require probes.size > 0
+  proved require every probe in probes { probe.has_reading() }
 
   // The limits are the coldest and the hottest of the rounded readings.
   claim any probe in probes { result.lowest == probe.rounded_reading() }
@@ -54,7 +55,7 @@ pub fn Field.new(probes: [Probe], cell_size: Extent) -> Field {
   sources = probes.map(probe => Source {
     x: Coordinate.new(probe.position.x, cell_size),
     y: Coordinate.new(probe.position.y, cell_size),
-    reading: F32(probe.reading),
+    reading: F32(probe.reading()),
   })
 
   Field { sources, lowest, highest }

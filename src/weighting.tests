@@ -2,7 +2,7 @@ import ./geometry { Point }
 import ./probe { Reading }
 
 fn probe_at(x: Int, y: Int, reading: Reading) -> Probe {
-  Probe { name: "p", position: Point { x, y }, square: Point { x, y }, reading }
+  Probe { name: "p", position: Point { x, y }, square: Point { x, y }, state: :live(reading) }
 }
 
 fn row_of(probes: [Probe], cell_size: Extent, row: Size, columns: Size) -> List<F32> {

@@ -4,14 +4,14 @@ part of heatmap
 // A dead probe's cell holds the rounded reading of the live probe that it names, and that one is in
 // its aisle, if it has one.
 pub proof fn shows_live_reading(plan: Plan, cell_size: Extent, dead: Size) {
-  require dead < plan.probes.size, plan.probes[dead].stand_in is not none
+  require dead < plan.probes.size, plan.probes[dead].state is :dead(_)
 
   claim if fill(plan, cell_size) returns filled {
     any live in plan.probes {
-      live.stand_in is none
-        and plan.probes[dead].stand_in == live.name
-        and filled.cells[filled.layout.cell_at(plan.probes[dead].square)]
-          == F16.from_f64(live.reading)
+      live.state is :live(reading)
+        and plan.probes[dead].state is :dead(some(stand_in))
+        and stand_in.name == live.name
+        and filled.cells[filled.layout.cell_at(plan.probes[dead].square)] == F16.from_f64(reading)
         and every aisle in plan.aisles {
           if aisle.area.covers(plan.probes[dead].square) { aisle.area.covers(live.square) }
         }

@@ -22,28 +22,25 @@ proof fn fills_in_aisle_alone(plan: Plan, aisle: Zone) {
   own = plan.probes_in(aisle)
   prove every probe in own {
     every index, other in plan.probes {
-      if is_stand_in(index, as_written(probe), plan.probes.map(as_written), plan.aisles) {
-        any at, same in own {
-          identical(same, other) and is_stand_in(at, as_written(probe), own.map(as_written), [])
-        }
+      if is_stand_in(index, probe, plan.probes, plan.aisles) {
+        any at, same in own { identical(same, other) and is_stand_in(at, probe, own, []) }
       }
     }
   } by {
-    stands_in_within_aisle(plan, aisle, as_written(probe), index)
+    stands_in_within_aisle(plan, aisle, probe, index)
   }
 }
 
-proof fn stands_in_within_aisle(plan: Plan, aisle: Zone, dead: PlacedProbe, index: Size) {
+proof fn stands_in_within_aisle(plan: Plan, aisle: Zone, dead: Probe, index: Size) {
   require plan.aisles.has(aisle), aisle.area.covers(dead.square)
 
-  claim if is_stand_in(index, dead, plan.probes.map(as_written), plan.aisles) {
+  claim if is_stand_in(index, dead, plan.probes, plan.aisles) {
     any at, same in plan.probes_in(aisle) {
-      identical(same, plan.probes[index])
-        and is_stand_in(at, dead, plan.probes_in(aisle).map(as_written), [])
+      identical(same, plan.probes[index]) and is_stand_in(at, dead, plan.probes_in(aisle), [])
     }
   }
 
-  if is_stand_in(index, dead, plan.probes.map(as_written), plan.aisles) {
+  if is_stand_in(index, dead, plan.probes, plan.aisles) {
     own = plan.probes_in(aisle)
     earlier = plan.probes[..index].filter(probe => aisle.area.covers(probe.square))
     later = plan.probes[index..].filter(probe => aisle.area.covers(probe.square))
@@ -65,20 +62,20 @@ proof fn stands_in_within_aisle(plan: Plan, aisle: Zone, dead: PlacedProbe, inde
 
     least = squared_gap(plan.probes[index].position, dead.position)
     prove every at, probe in plan.probes {
-      if probe.stand_in is none and aisle.area.covers(probe.square) {
-        may_stand_in(plan.probes.map(as_written)[at], dead, plan.aisles)
+      if probe.state is :live(_) and aisle.area.covers(probe.square) {
+        may_stand_in(plan.probes[at], dead, plan.aisles)
       }
     }
 
     prove every probe in earlier {
-      probe.stand_in is not none or least < squared_gap(probe.position, dead.position)
+      probe.state is :dead(_) or least < squared_gap(probe.position, dead.position)
     }
 
     prove every probe in later {
-      probe.stand_in is not none or least <= squared_gap(probe.position, dead.position)
+      probe.state is :dead(_) or least <= squared_gap(probe.position, dead.position)
     }
 
-    prove is_stand_in(earlier.size, dead, own.map(as_written), [])
+    prove is_stand_in(earlier.size, dead, own, [])
   }
 }
 
