@@ -98,9 +98,7 @@ pub fn parse(text: Str) -> Plan fails Refused {
   }
 
   probes = draft.probes.map(line => place(line, floor))
-  if not probes.is_empty() and not probes.any(probe => probe.is_live()) { fail :all_dead }
-  check_aisles(draft.aisles, probes)
-  if probes.is_empty() { fail :no_probes }
+  check_probes_and_aisles(probes, draft.aisles)
 
   aisles = draft.aisles.map(line => line.aisle)
   Plan(floor, draft.racks, aisles, stand_ins.fill_in(probes, aisles))
@@ -160,6 +158,16 @@ fn place(line: ProbeLine, floor: Floor) -> Probe fails Refused {
 
   square = floor.open_square_at(line.probe.position) else fail :at_line(line.number, :buried_probe)
   Probe { ..line.probe, square }
+}
+
+// A hall with no live probe has none in its aisles either, so the order here decides the message.
+fn check_probes_and_aisles(probes: [Probe], aisles: [AisleLine]) fails Refused {
+  // No change to the aisles would get a map from dead probes, so this comes before their faults.
+  if not probes.is_empty() and not probes.any(probe => probe.is_live()) { fail :all_dead }
+
+  // With no probes at all, an aisle's fault comes first, since its message gives a line to look at.
+  check_aisles(aisles, probes)
+  if probes.is_empty() { fail :no_probes }
 }
 
 fn check_aisles(lines: [AisleLine], probes: [Probe]) fails Refused {

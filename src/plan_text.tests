@@ -227,3 +227,16 @@ test "an aisle may share its name with a rack or a probe, but not with an aisle"
   expect refusal_of(two_aisles("a", "a", 0, 0, 1, 1))
     == "line 3: there's already an aisle named a, on line 2"
 }
+
+test "probes that are all dead are reported before the aisles' faults, and no probes after them" {
+  (aisle, fault) = each(
+    ("aisle west 2 0 2 1", "line 3: there's already an aisle named west, on line 2"),
+    ("aisle east 2 0 2 1", "line 3: aisle east overlaps west, on line 2"),
+    ("aisle east 3 0 1 1", "line 2: aisle west has no probes"),
+  )
+
+  hall = "floor 4 1\naisle west 0 0 3 1\n{aisle}\n"
+  expect refusal_of(hall) == fault
+  expect refusal_of("{hall}probe a 0.5 0.5 dead\nprobe b 3.5 0.5 dead\n")
+    == "all of the plan's probes are dead"
+}
