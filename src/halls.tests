@@ -45,7 +45,7 @@ pub fn ModelArea.has(self, x: F64, y: F64) -> Bool {
   F64(@x) <= x < F64(@x + @width) and F64(@y) <= y < F64(@y + @depth)
 }
 
-pub fn ModelArea.has_on_edge(self, probe: ModelProbe) -> Bool {
+fn ModelArea.has_on_edge(self, probe: ModelProbe) -> Bool {
   (right, far) = (@x + @width, @y + @depth)
   ([@x, right].has(probe.x) and @y <= probe.y <= far)
     or ([@y, far].has(probe.y) and @x <= probe.x <= right)
@@ -112,6 +112,27 @@ pub fn Model.stand_in_for(self, dead: ModelProbe) -> Int? {
   by_distance =
     live.sorted_by(probe => F64((probe.x - dead.x).pow(2) + (probe.y - dead.y).pow(2)).sqrt())
   @probes.find(try by_distance.first())
+}
+
+pub fn Model.is_stray(self, probe: ModelProbe) -> Bool {
+  @aisles.any(aisle => aisle.has_on_edge(probe))
+    and not @aisles.any(aisle => @probes_in(aisle).has(probe))
+}
+
+// Returns the number of each probe that takes a cell from an aisle, with that aisle's number.
+pub fn Model.lost_cells(self, size: Int) -> List<(Int, Int)> {
+  var losses = List<(Int, Int)>()
+  for index, probe in @probes {
+    (column, row) = @cell_of(probe, size) else panic("no probe is buried")
+    (x, y) = ((F64(column) + 0.5) * F64(size), (F64(row) + 0.5) * F64(size))
+    for number, aisle in @aisles {
+      if @is_open(x, y) and aisle.has(x, y) and not @probes_in(aisle).has(probe) {
+        losses.push((index, number))
+      }
+    }
+  }
+
+  losses
 }
 
 fn cells_before(length: F64, size: Int) -> Int {

@@ -6,6 +6,7 @@ import ./alarms
 import ./geometry { Meters, max_length }
 import ./grid { Grid }
 import ./heatmap
+import ./misplaced
 import ./plan { Plan }
 import ./plan_text
 import ./racks
@@ -128,8 +129,8 @@ fn list_racks(plan: Plan, filled: Grid, threshold: F64) {
   survey = racks.survey(plan, filled, threshold)
 
   // These come first, since the run ends early if the list's reader stops, as `head` does.
-  for probe in racks.stray_probes(plan) { warn(report.stray_warning(probe)) }
-  for lost in racks.lost_cells(plan, filled) {
+  for probe in misplaced.stray_probes(plan) { warn(report.stray_warning(plan.probes[probe])) }
+  for lost in misplaced.lost_cells(plan, filled) {
     warn(report.lost_cell_warning(plan.probes[lost.probe], plan.aisles[lost.aisle]))
   }
 

@@ -782,22 +782,6 @@ test "lost cells come after stray probes and before unchecked racks, in the plan
   })
 }
 
-// Returns the lines that a hall should get for the cells that its aisles lose.
-fn model_losses(model: Model, size: Int) -> List<Text> {
-  var lines = List<Text>()
-  for index, probe in model.probes {
-    (column, row) = model.cell_of(probe, size) else panic("no probe is buried")
-    (x, y) = ((F64(column) + 0.5) * F64(size), (F64(row) + 0.5) * F64(size))
-    for number, aisle in model.aisles {
-      if model.is_open(x, y) and aisle.has(x, y) and not model.probes_in(aisle).has(probe) {
-        lines.push(lost("p{index}", "a{number}"))
-      }
-    }
-  }
-
-  lines
-}
-
 // Below every reading, each rack that has an inlet cell is listed.
 fn list_every_rack(model: Model, size: Int) -> CommandResult {
   write_file("hall", model.text())
@@ -840,7 +824,7 @@ test "the warnings of lost cells match a plain model on crowded halls" with scen
       if model.aisles.is_empty() { continue }
 
       lines = list_every_rack(model, size).stderr.lines().map(line => "{line}\n")
-      expected = model_losses(model, size)
+      expected = model.lost_cells(size).map(((probe, aisle)) => lost("p{probe}", "a{aisle}"))
       expect lines.filter(line => line.contains("may be missed")) == expected
       count += expected.size
     }

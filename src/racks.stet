@@ -15,7 +15,6 @@ const probe_margin = 100
 // Racks and aisles go by their positions in the plan, since racks may share a name.
 pub data Inlet { cell: Size, aisle: Size }
 pub data HotRack { rack: Size, inlet: Inlet }
-pub data LostCell { probe: Size, aisle: Size }  // The probe's cell would otherwise be the aisle's.
 
 pub data Survey {
   hot: List<HotRack>,     // Each has its hottest inlet cell, and the hottest rack comes first.
@@ -90,59 +89,6 @@ pub fn survey(plan: Plan, grid: Grid, threshold: F64) -> Survey {
   Survey { hot, unchecked }
 }
 
-// Returns the probes that look as if they count for an aisle, but don't.
-pub fn stray_probes(plan: Plan) -> List<Probe> {
-  // They're exactly those that are on an aisle's edge but in no aisle, in the plan's order.
-  claim identical(result, plan.probes.filter(probe => is_on_edge_only(plan, probe)))
-
-  plan.probes.filter(probe => is_stray(plan, probe))
-}
-
-spec fn is_on_edge_only(plan: Plan, probe: Probe) -> Bool {
-  (any aisle in plan.aisles { is_on_edge(probe.position, aisle.area) })
-    and every aisle in plan.aisles { not aisle.area.covers(probe.square) }
-}
-
-fn is_stray(plan: Plan, probe: Probe) -> Bool {
-  plan.aisle_at(probe.square) is none
-    and plan.aisles.any(aisle => aisle.area.encloses(probe.position))
-}
-
-// A cell goes with its probe, so a probe outside an aisle can take one of that aisle's inlet cells.
-pub fn lost_cells(plan: Plan, grid: Grid) -> List<LostCell> {
-  proved require heatmap.fits(plan, grid)
-
-  // Each is there once, in the plan's order of probes.
-  claim every lost: LostCell { result.has(lost) == is_lost(plan, grid.layout, lost) }
-  claim every second in 0..result.size {
-    every first in 0..second { result[first].probe < result[second].probe }
-  }
-
-  var found = List<LostCell>()
-  for index, probe in plan.probes {
-    invariant every lost: LostCell {
-      found.has(lost) == (lost.probe < index and is_lost(plan, grid.layout, lost))
-    }
-
-    center = grid.layout.center_of(grid.layout.cell_at(probe.square))
-    aisle = plan.aisle_at(center) else continue
-    if not probe.is_in(plan.aisles[aisle]) and plan.floor.is_open(center) {
-      found.push(LostCell { probe: index, aisle })
-    }
-  }
-
-  found
-}
-
-// The center of the probe's cell is on open floor in the aisle, and the probe isn't in the aisle.
-spec fn is_lost(plan: Plan, layout: Layout, lost: LostCell) -> Bool {
-  if lost.probe >= plan.probes.size or lost.aisle >= plan.aisles.size { return false }
-
-  (square, area) = (plan.probes[lost.probe].square, plan.aisles[lost.aisle].area)
-  center = layout.center_of(layout.cell_at(square))
-  plan.floor.is_open(center) and area.covers(center) and not area.covers(square)
-}
-
 // It's a cell of that aisle, and the aisle touches the rack. Either the cell is open and beside the
 // rack, or its probe is near the rack.
 pub spec fn is_inlet(plan: Plan, layout: Layout, rack: Rectangle, inlet: Inlet) -> Bool {
@@ -154,12 +100,6 @@ pub spec fn is_inlet(plan: Plan, layout: Layout, rack: Rectangle, inlet: Inlet) 
       or any probe in plan.probes {
         layout.cell_at(probe.square) == inlet.cell and is_near(probe.position, rack)
       })
-}
-
-spec fn is_on_edge(position: Point, area: Rectangle) -> Bool {
-  (across, down) = (position.x - area.x, position.y - area.y)
-  ((across == 0 or across == area.width) and 0 <= down <= area.depth)
-    or ((down == 0 or down == area.depth) and 0 <= across <= area.width)
 }
 
 // It's at most 0.1 m from the rack in X, and at most 0.1 m in Y.

@@ -1,7 +1,7 @@
 import half { F16 }
 import random
 import ./geometry { Extent }
-import ./halls { Model, ModelArea, ModelProbe, random_hall }
+import ./halls { Model, ModelArea, random_hall }
 import ./heatmap
 import ./plan_text
 
@@ -140,25 +140,4 @@ test "matches a plain model on crowded halls" {
 
   // The halls do have racks of each kind.
   expect hot > 500 and cool > 500 and unchecked > 500
-}
-
-fn is_model_stray(model: Model, probe: ModelProbe) -> Bool {
-  model.aisles.any(aisle => aisle.has_on_edge(probe))
-    and not model.aisles.any(aisle => model.probes_in(aisle).has(probe))
-}
-
-test "the stray probes match a plain model on crowded halls" {
-  var rng = random.new(2), count = 0
-  for _ in 0..1000 {
-    model = random_hall(edit rng, 1)
-    if model.probes.is_empty() { continue }
-
-    strays = stray_probes(plan_text.parse(model.text())).map(probe => probe.position)
-    expected = model.probes.filter(probe => is_model_stray(model, probe))
-    expect strays == expected.map(probe => Point { x: probe.x, y: probe.y })
-    count += strays.size
-  }
-
-  // The halls do have some.
-  expect count > 100
 }

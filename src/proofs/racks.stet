@@ -51,23 +51,6 @@ pub proof fn lists_no_rack_of_cool_aisle(
   }
 }
 
-// A cell whose center is on an aisle's open floor belongs to that aisle, or is reported as lost.
-pub proof fn loses_no_cell_silently(plan: Plan, grid: Grid, cell: Size, aisle: Size) {
-  require heatmap.fits(plan, grid), cell < grid.cells.size, aisle < plan.aisles.size
-  require plan.floor.is_open(grid.layout.center_of(cell))
-  require plan.aisles[aisle].area.covers(grid.layout.center_of(cell))
-
-  claim heatmap.is_in_aisle(plan, grid.layout, cell, plan.aisles[aisle])
-    or any lost in lost_cells(plan, grid) {
-      lost.aisle == aisle and grid.layout.cell_at(plan.probes[lost.probe].square) == cell
-    }
-
-  if plan.probes.find_where(probe => grid.layout.cell_at(probe.square) == cell) is some(probe) {
-    prove plan.probes[probe].is_in(plan.aisles[aisle])
-      or lost_cells(plan, grid).has(LostCell { probe, aisle })
-  }
-}
-
 spec fn finds_probes(probe_in_cell: Map<Size, Size>, plan: Plan, layout: Layout) -> Bool {
   (every probe in plan.probes { probe_in_cell.has(layout.cell_at(probe.square)) })
     and every cell, index in probe_in_cell {
