@@ -3,17 +3,14 @@ part proofs/racks
 
 import half { F16 }
 import ./alarms
-import ./geometry { Extent, Layout, Point, Rectangle }
-import ./grid { Grid, no_value }
+import ./geometry { Extent, Rectangle }
+import ./grid { Grid }
 import ./heatmap
+import ./inlets { Inlet, finds_probes, has_no_gap, is_inlet, is_near }
 import ./plan { Plan }
-import ./probe { Probe, Reading }
+import ./probe { Reading }
 
-// A probe may hang this many millimeters off a rack, in X and in Y, and still count for it.
-const probe_margin = 100
-
-// Racks and aisles go by their positions in the plan, since racks may share a name.
-pub data Inlet { cell: Size, aisle: Size }
+// Racks go by their numbers in the plan, since they may share a name.
 pub data HotRack { rack: Size, inlet: Inlet }
 
 pub data Survey {
@@ -60,7 +57,7 @@ pub fn survey(plan: Plan, grid: Grid, threshold: F64) -> Survey {
     result.unchecked.has(index) or any aisle in plan.aisles { has_no_gap(aisle.area, rack.area) }
   }
 
-  probe_in_cell = probes_by_cell(plan, grid.layout)
+  probe_in_cell = inlets.probes_by_cell(plan, grid.layout)
   limit = alarms.round_threshold(threshold)
   var hot = List<HotRack>(), unchecked = List<Size>()
   for index, rack in plan.racks {
@@ -87,34 +84,6 @@ pub fn survey(plan: Plan, grid: Grid, threshold: F64) -> Survey {
 
   sort_hottest_first(edit hot, grid)
   Survey { hot, unchecked }
-}
-
-// It's a cell of that aisle, and the aisle touches the rack. Either the cell is open and beside the
-// rack, or its probe is near the rack.
-pub spec fn is_inlet(plan: Plan, layout: Layout, rack: Rectangle, inlet: Inlet) -> Bool {
-  inlet.cell < layout.cell_count()
-    and inlet.aisle < plan.aisles.size
-    and heatmap.is_in_aisle(plan, layout, inlet.cell, plan.aisles[inlet.aisle])
-    and has_no_gap(plan.aisles[inlet.aisle].area, rack)
-    and ((plan.floor.is_open(layout.center_of(inlet.cell)) and layout.is_beside(inlet.cell, rack))
-      or any probe in plan.probes {
-        layout.cell_at(probe.square) == inlet.cell and is_near(probe.position, rack)
-      })
-}
-
-// It's at most 0.1 m from the rack in X, and at most 0.1 m in Y.
-spec fn is_near(position: Point, rack: Rectangle) -> Bool {
-  gap(position.x, 0, rack.x, rack.width) <= 100 and gap(position.y, 0, rack.y, rack.depth) <= 100
-}
-
-// They touch or overlap, and a corner is enough.
-spec fn has_no_gap(a: Rectangle, b: Rectangle) -> Bool {
-  gap(a.x, a.width, b.x, b.width) == 0 and gap(a.y, a.depth, b.y, b.depth) == 0
-}
-
-// The distance between two stretches of one axis.
-spec fn gap(start: Int, length: Int, other_start: Int, other_length: Int) -> Int {
-  max(0, max(start, other_start) - min(start + length, other_start + other_length))
 }
 
 spec fn is_hot(plan: Plan, grid: Grid, threshold: F64, listed: HotRack) -> Bool {
@@ -157,14 +126,6 @@ fn sort_hottest_first(edit hot: [HotRack], grid: Grid) {
   hot.sort_by(listed => -listed.inlet.temperature(grid))
 }
 
-fn probes_by_cell(plan: Plan, layout: Layout) -> Map<Size, Size> {
-  claim finds_probes(result, plan, layout)
-
-  var found = Map<Size, Size>()
-  for index, probe in plan.probes { found[layout.cell_at(probe.square)] = index }
-  found
-}
-
 fn hottest_inlet(
   plan: Plan,
   grid: Grid,
@@ -180,83 +141,7 @@ fn hottest_inlet(
     every inlet: Inlet { not is_inlet(plan, grid.layout, rack, inlet) }
   }
 
-  hottest(inlets(plan, grid, probe_in_cell, rack), grid)
-}
-
-// Returns a rack's inlet cells. One that qualifies in both ways is there twice.
-fn inlets(plan: Plan, grid: Grid, probe_in_cell: Map<Size, Size>, rack: Rectangle) -> List<Inlet> {
-  proved require heatmap.fits(plan, grid) and finds_probes(probe_in_cell, plan, grid.layout)
-  proved require plan.floor.obstacles.has(rack)
-
-  claim every inlet: Inlet {
-    result.has(inlet) == is_inlet(plan, grid.layout, rack, inlet)
-  }
-
-  var found = List<Inlet>()
-  around = grid.layout.cells_around(rack)
-  for done, cell in around {
-    invariant every inlet: Inlet {
-      found.has(inlet)
-        == (around[..done].has(inlet.cell) and is_open_aisle_cell(plan, grid.layout, inlet))
-    }
-
-    if open_aisle_of(plan, grid, probe_in_cell, cell) is some(aisle) {
-      found.push(Inlet { cell, aisle })
-    }
-  }
-
-  spec beside = found
-  prove every inlet: Inlet {
-    beside.has(inlet)
-      == (is_open_aisle_cell(plan, grid.layout, inlet) and grid.layout.is_beside(inlet.cell, rack))
-  }
-
-  for done, probe in plan.probes {
-    invariant every inlet: Inlet {
-      found.has(inlet)
-        == (beside.has(inlet) or any earlier in plan.probes[..done] {
-          gives_inlet(plan, grid.layout, rack, earlier, inlet)
-        })
-    }
-
-    if rack.has_nearby(probe.position, probe_margin)
-        and plan.aisle_at(probe.square) is some(aisle) {
-      found.push(Inlet { cell: grid.layout.cell_at(probe.square), aisle })
-    }
-  }
-
-  prove every inlet: Inlet {
-    every probe in plan.probes {
-      if inlet.aisle < plan.aisles.size and grid.layout.cell_at(probe.square) == inlet.cell {
-        heatmap.is_in_aisle(plan, grid.layout, inlet.cell, plan.aisles[inlet.aisle])
-          == plan.aisles[inlet.aisle].area.covers(probe.square)
-      }
-    }
-  }
-
-  // A cell or a probe's margin can span a wall, so being near the rack isn't enough.
-  found.filter(inlet => plan.aisles[inlet.aisle].area.touches(rack))
-}
-
-// Returns a cell's aisle, unless it's in none or its center isn't on open floor.
-fn open_aisle_of(plan: Plan, grid: Grid, probe_in_cell: Map<Size, Size>, cell: Size) -> Size? {
-  proved require heatmap.fits(plan, grid) and finds_probes(probe_in_cell, plan, grid.layout)
-  proved require cell < grid.cells.size
-
-  claim if result is some(index) { index < plan.aisles.size }
-  claim every index, aisle in plan.aisles {
-    (result == index)
-      == (plan.floor.is_open(grid.layout.center_of(cell))
-        and heatmap.is_in_aisle(plan, grid.layout, cell, aisle))
-  }
-
-  center = grid.layout.center_of(cell)
-  if probe_in_cell.get(cell) is some(index) {
-    return if plan.floor.is_open(center) { plan.aisle_at(plan.probes[index].square) } else { none }
-  }
-
-  // With no probe, a cell has a value just if its center is open. That saves looking at every rack.
-  if grid.cells[cell] != no_value { plan.aisle_at(center) } else { none }
+  hottest(inlets.of_rack(plan, grid, probe_in_cell, rack), grid)
 }
 
 // Of equally hot cells, the one with the lowest number has the lowest row, and then column.
@@ -279,5 +164,3 @@ fn hottest(candidates: [Inlet], grid: Grid) -> Inlet? {
 
   best
 }
-
-fn Inlet.temperature(self, grid: Grid) -> F32 { grid.cells[@cell].to_f32() }

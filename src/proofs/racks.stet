@@ -1,4 +1,4 @@
-// What the rack list means for the probes' readings, and the terms that only its proofs use.
+// What the rack list means for the probes' readings.
 part of racks
 
 // If an aisle's probe reads too hot, each rack within 0.1 m of it that the aisle touches is listed,
@@ -49,31 +49,4 @@ pub proof fn lists_no_rack_of_cool_aisle(
       heatmap.keeps_aisle_in_range(plan, plan.aisles[aisle], cell_size, listed.inlet.cell)
     }
   }
-}
-
-spec fn finds_probes(probe_in_cell: Map<Size, Size>, plan: Plan, layout: Layout) -> Bool {
-  (every probe in plan.probes { probe_in_cell.has(layout.cell_at(probe.square)) })
-    and every cell, index in probe_in_cell {
-      index < plan.probes.size and layout.cell_at(plan.probes[index].square) == cell
-    }
-}
-
-spec fn is_open_aisle_cell(plan: Plan, layout: Layout, inlet: Inlet) -> Bool {
-  inlet.cell < layout.cell_count()
-    and inlet.aisle < plan.aisles.size
-    and plan.floor.is_open(layout.center_of(inlet.cell))
-    and heatmap.is_in_aisle(plan, layout, inlet.cell, plan.aisles[inlet.aisle])
-}
-
-spec fn gives_inlet(
-  plan: Plan,
-  layout: Layout,
-  rack: Rectangle,
-  probe: Probe,
-  inlet: Inlet,
-) -> Bool {
-  is_near(probe.position, rack)
-    and layout.cell_at(probe.square) == inlet.cell
-    and inlet.aisle < plan.aisles.size
-    and plan.aisles[inlet.aisle].area.covers(probe.square)
 }
