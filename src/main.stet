@@ -45,55 +45,31 @@ type Margin = F64 where it >= 0.0, "can't be negative"
 type Refused { message: Text }
 
 fn fill(plan_path: Path, options: FillOptions) {
-  // All that's saved is the grid of an accepted plan, so a refused one leaves the old file alone.
-  claim never uses files except [files.read, io.is_same_file, io.save]
-  claim before io.save(_, bytes, _) {
-    any io.read_text(path, _) returned contents {
-      path == plan_path
-        and bytes == heatmap.fill(plan_text.parse(contents), options.cell.units).encode()
-    }
-  }
-
-  // No grid is saved from a plan that stops in the middle of a line.
-  claim before io.save(_, _, _) {
-    any io.read_text(path, _) returned contents {
-      path == plan_path and plan_text.has_whole_lines(contents)
-    }
-  }
-
   // The grid goes only to --out, and only once that's known not to be the plan.
+  claim never uses files except [files.read, io.is_same_file, io.save]
   claim before io.save(path, _, _) {
     path == options.out.path() and io.is_same_file(plan_path, path) returned false
   }
 
-  // No grid is saved until the plan's dead probes have been named.
-  claim before io.save(_, _, _) {
-    any io.read_text(path, _) returned contents {
-      path == plan_path
-        and any name_dead_probes(named) returned _ { identical(named, plan_text.parse(contents)) }
+  // All that's saved is the grid of an accepted plan, so a refused one leaves the old file alone.
+  // That plan's dead probes have been named by then, and with --racks it has an aisle.
+  claim before io.save(_, bytes, _) {
+    any name_dead_probes(plan) returned _ {
+      was_read(plan, plan_path)
+        and bytes == heatmap.fill(plan, options.cell.units).encode()
+        and not (options.racks and plan.aisles.is_empty())
     }
   }
 
-  // The alarms are those of the grid that was saved, at the threshold that was given.
+  // Either list is of the grid that was saved, at the threshold that was given.
   claim before report.write_alarms(shown, alarmed, _) {
-    alarmed == alarms.cells_above(shown, options.threshold)
-      and any io.save(_, bytes, _) returned _ { bytes == shown.encode() }
+    was_saved(shown) and alarmed == alarms.cells_above(shown, options.threshold)
   }
 
-  // So are the racks, and they're those of the plan that was read.
-  claim before report.write_racks(named, shown, hot, _) {
-    hot == racks.survey(named, shown, options.threshold).hot
-      and (any io.save(_, bytes, _) returned _ { bytes == shown.encode() })
-      and any io.read_text(path, _) returned contents {
-        path == plan_path and identical(named, plan_text.parse(contents))
-      }
-  }
-
-  // With --racks, nothing is saved from a plan that has no aisles.
-  claim before io.save(_, _, _) {
-    any io.read_text(path, _) returned contents {
-      path == plan_path and not (options.racks and plan_text.parse(contents).aisles.is_empty())
-    }
+  claim before report.write_racks(plan, shown, hot, _) {
+    was_read(plan, plan_path)
+      and was_saved(shown)
+      and hot == racks.survey(plan, shown, options.threshold).hot
   }
 
   out = options.out.path()
@@ -115,6 +91,19 @@ fn fill(plan_path: Path, options: FillOptions) {
     listed = alarms.cells_above(filled, options.threshold)
     io.with_stdout(write => report.write_alarms(filled, listed, write))
   }
+}
+
+// It's the plan that the file held, and the file didn't stop in the middle of a line.
+spec fn was_read(plan: Plan, plan_path: Path) -> Bool {
+  any io.read_text(path, _) returned contents {
+    path == plan_path
+      and plan_text.has_whole_lines(contents)
+      and identical(plan, plan_text.parse(contents))
+  }
+}
+
+spec fn was_saved(filled: Grid) -> Bool {
+  any io.save(_, bytes, _) returned _ { bytes == filled.encode() }
 }
 
 fn name_dead_probes(plan: Plan) {
