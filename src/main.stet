@@ -128,8 +128,6 @@ fn list_racks(plan: Plan, filled: Grid, threshold: F64) {
   io.with_stdout(write => report.write_racks(plan, filled, survey.hot, write))
 }
 
-fn warn(message: Str) { Log.line("heatmap: {system.unquoted_line(message)}") }
-
 fn check_apart_from_streams(out: Path) {
   message = match (collides(out, "/dev/stdout"), collides(out, "/dev/stderr")) {
     (false, false) => return
@@ -167,9 +165,7 @@ fn compare(before_path: Path, after_path: Path, options: CompareOptions) {
 
   io.with_stdout(write => report.write_warming(before, after, listed, write))
   left_out = warming.count_blocked_in_one(before, after)
-  if left_out > 0 {
-    Log.line("heatmap: cells left out as only one grid blocks them: {left_out}")
-  }
+  if left_out > 0 { warn(report.left_out_warning(left_out)) }
 }
 
 fn read_grid(path: Path, which: Str) -> Grid {
@@ -178,6 +174,8 @@ fn read_grid(path: Path, which: Str) -> Grid {
     fail Refused { message: "can't use the {which} grid: {damage.message}" }
   }
 }
+
+fn warn(message: Str) { Log.line("heatmap: {system.unquoted_line(message)}") }
 
 fn run(command: Command) {
   match command {

@@ -1,5 +1,5 @@
-// Writes lists of cells and racks as CSV. Each line has a cell's column and row, and its center in
-// meters.
+// Writes lists of cells and racks as CSV, and words the warnings. Each line of a list has a cell's
+// column and row, and its center in meters.
 import half { F16 }
 import parallel
 import ./geometry { Layout, Meters }
@@ -34,6 +34,17 @@ pub fn write_racks<E>(plan: Plan, grid: Grid, listed: [HotRack], write: fn([u8])
   }
 }
 
+pub fn write_warming<E>(before: Grid, after: Grid, listed: [Size], write: fn([u8]) fails E) {
+  write("column,row,x,y,before,after,rise\n")
+  write_lines(listed, write, (edit text, at) => {
+    (earlier, later) = (before.cells[at], after.cells[at])
+    add_place(edit text, after.layout, at)
+    text.add(
+      ",{degrees(earlier)},{degrees(later)},{warming.rise(earlier, later).to_fixed(decimals)}\n"
+    )
+  })
+}
+
 pub fn dead_warning(probe: Probe, stand_in: StandIn) -> Text {
   "probe {probe.name} is dead, and takes the reading of {stand_in.name}"
 }
@@ -53,15 +64,8 @@ pub fn unchecked_warning(rack: Zone) -> Text {
   "rack {rack.name} at {corner} is unchecked: it faces no aisle, or the cells are too coarse"
 }
 
-pub fn write_warming<E>(before: Grid, after: Grid, listed: [Size], write: fn([u8]) fails E) {
-  write("column,row,x,y,before,after,rise\n")
-  write_lines(listed, write, (edit text, at) => {
-    (earlier, later) = (before.cells[at], after.cells[at])
-    add_place(edit text, after.layout, at)
-    text.add(
-      ",{degrees(earlier)},{degrees(later)},{warming.rise(earlier, later).to_fixed(decimals)}\n"
-    )
-  })
+pub fn left_out_warning(count: Int) -> Text {
+  "cells left out as only one grid blocks them: {count}"
 }
 
 // Formatting a long list takes longer than interpolating it, so all cores share each batch.
