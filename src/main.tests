@@ -10,10 +10,32 @@ import ./halls { Model, random_hall }
 const morning = "floor 4 1\nrack A01 3 0 1 1\nprobe a 0.5 0.5 20\nprobe b 2.5 0.5 30\n"
 const evening = "floor 4 1\nrack A01 3 0 1 1\nprobe a 0.5 0.5 19\nprobe b 2.5 0.5 32.5\n"
 
+const example_hall: Str = embed "../examples/morning.plan"
+
 const alarm_heading = "column,row,x,y,temperature\n"
 
 fn with_tool(scene: fn()) {
   scenarios.run(main, autostart: false, files: [("morning", morning), ("evening", evening)], scene)
+}
+
+// Runs `fill` on a plan's text. If that lists the racks, it also checks that the grid is the one
+// that's saved without --racks.
+fn run_fill(plan: Str, options: Str, out: Str = "grid") -> CommandResult {
+  write_file("hall", plan)
+  outcome = run_command("fill hall {options} --out {out}")
+  if outcome.exit_code == 0 and options.contains("--racks") {
+    expect run_command("fill hall {options.replace("--racks", "")} --out plain").exit_code == 0
+    expect read_file_bytes(out) == read_file_bytes("plain")
+  }
+
+  outcome
+}
+
+// The plan has to be refused with this message, and the last grid has to be left alone.
+fn expect_refusal(plan: Str, message: Str, options: Str = "--cell 1 --threshold=27") {
+  write_file("grid", "the last grid")
+  expect run_fill(plan, options) == failure(1, message)
+  expect read_file("grid") == "the last grid"
 }
 
 fn failure(exit_code: u8, message: Str) -> CommandResult {
@@ -22,7 +44,7 @@ fn failure(exit_code: u8, message: Str) -> CommandResult {
 
 test "fill writes the grid, and lists the cells above the threshold" with scenarios {
   with_tool(() => {
-    expect run_command("fill morning -c 1 -t 24 -o grid") == CommandResult {
+    expect run_fill(morning, "-c 1 -t 24") == CommandResult {
       stdout: "column,row,x,y,temperature\n1,0,1.500,0.500,25.000\n2,0,2.500,0.500,30.000\n",
     }
 
@@ -33,33 +55,28 @@ test "fill writes the grid, and lists the cells above the threshold" with scenar
 
 test "with no alarms, the list has only its heading" with scenarios {
   with_tool(() => {
-    expect run_command("fill morning -c 1 -t 30 -o grid") == CommandResult { stdout: alarm_heading }
+    expect run_fill(morning, "-c 1 -t 30") == CommandResult { stdout: alarm_heading }
   })
 }
 
 test "a threshold that would silence every alarm is refused" with scenarios {
   with_tool(() => {
     for threshold in ["nan", "inf", "1e999", "hot"] {
-      expect run_command("fill morning -c 1 -t {threshold} -o grid").exit_code == 2
+      expect run_fill(morning, "-c 1 -t {threshold}").exit_code == 2
     }
   })
 }
 
 test "a refused plan leaves the last grid alone" with scenarios {
   with_tool(() => {
-    write_file("grid", "the last grid")
-    write_file("typo", "floor 4 1\nprobe a 1 1 warm\n")
-    expect run_command("fill typo -c 1 -t 27 -o grid") == failure(
-      1,
+    expect_refusal(
+      "floor 4 1\nprobe a 1 1 warm\n",
       "line 2: a reading has to be a number from -65504 to 65504, or dead in lower case",
     )
-    expect run_command("fill morning -c 3 -t 27 -o grid")
-      == failure(1, "probes a and b are both in the cell at column 0, row 0")
-    write_file("bare", "floor 4 1\n")
-    expect run_command("fill bare -c 1 -t 27 -o grid") == failure(1, "the plan has no probes")
-    write_file("vast", "floor 2000000 2000000\nprobe a 0 0 20\n")
-    expect run_command("fill vast -c 0.001 -t 27 -o grid") == too_many_cells("4000000000000000000")
-    expect read_file("grid") == "the last grid"
+    expect_refusal(morning, "probes a and b are both in the cell at column 0, row 0", "-c 3 -t 27")
+    expect_refusal("floor 4 1\n", "the plan has no probes")
+    vast = "floor 2000000 2000000\nprobe a 0 0 20\n"
+    expect_refusal(vast, too_many_cells("4000000000000000000"), "-c 0.001 -t 27")
   })
 }
 
@@ -75,7 +92,7 @@ test "a wrong command line or a missing file exits with 2" with scenarios {
   with_tool(() => {
     expect run_command("fill x -c 1 -t 27 -o grid") == failure(2, "\"x\": no such file or folder")
     for size in ["0", "-1", "0.0005", "wide"] {
-      expect run_command("fill morning -c {size} -t 27 -o grid").exit_code == 2
+      expect run_fill(morning, "-c {size} -t 27").exit_code == 2
     }
 
     expect read_file_bytes("grid") is none
@@ -84,7 +101,7 @@ test "a wrong command line or a missing file exits with 2" with scenarios {
 
 test "whatever fails, the grid file is the old one or the new one" with scenarios {
   with_tool(() => {
-    expect run_command("fill morning -c 1 -t 27 -o grid").exit_code == 0
+    expect run_fill(morning, "-c 1 -t 27").exit_code == 0
     check_all_or_nothing("fill evening -c 0.5 -t 27 -o grid")
   })
 }
@@ -98,13 +115,13 @@ test "two runs that write one grid act as if one ran after the other" with scena
 const warming_heading = "column,row,x,y,before,after,rise\n"
 
 fn make_grid(plan: Str, cell_size: Str, name: Str) {
-  expect run_command("fill {plan} -c {cell_size} -t 27 -o {name}").exit_code == 0
+  expect run_fill(plan, "-c {cell_size} -t 27", out: name).exit_code == 0
 }
 
 test "compare lists the cells that warmed" with scenarios {
   with_tool(() => {
-    make_grid("morning", "1", "a")
-    make_grid("evening", "1", "b")
+    make_grid(morning, "1", "a")
+    make_grid(evening, "1", "b")
     middle = "1,0,1.500,0.500,25.000,25.750,0.750\n"
     end = "2,0,2.500,0.500,30.000,32.500,2.500\n"
     expect run_command("compare a b") == CommandResult { stdout: warming_heading + middle + end }
@@ -116,9 +133,8 @@ test "compare lists the cells that warmed" with scenarios {
 
 test "compare says when a rack has come or gone" with scenarios {
   with_tool(() => {
-    write_file("emptied", morning.replace("rack", "# rack"))
-    make_grid("morning", "1", "a")
-    make_grid("emptied", "1", "b")
+    make_grid(morning, "1", "a")
+    make_grid(morning.replace("rack", "# rack"), "1", "b")
     expect run_command("compare a b") == CommandResult {
       stdout: warming_heading,
       stderr: "heatmap: cells left out as only one grid blocks them: 1\n",
@@ -128,8 +144,8 @@ test "compare says when a rack has come or gone" with scenarios {
 
 test "compare refuses grids that don't match, and other files" with scenarios {
   with_tool(() => {
-    make_grid("morning", "1", "a")
-    make_grid("morning", "0.5", "fine")
+    make_grid(morning, "1", "a")
+    make_grid(morning, "0.5", "fine")
     expect run_command("compare a fine")
       == failure(1, "the grids don't match: 4 by 1 cells of 1.000 m, and 8 by 2 cells of 0.500 m")
     expect run_command("compare morning a")
@@ -140,13 +156,11 @@ test "compare refuses grids that don't match, and other files" with scenarios {
 
 test "compare refuses grids with as many cells, but in other places" with scenarios {
   with_tool(() => {
-    make_grid("morning", "1", "a")
-    write_file("doubled", "floor 8 2\nprobe a 1 1 40\n")
-    make_grid("doubled", "2", "coarse")
+    make_grid(morning, "1", "a")
+    make_grid("floor 8 2\nprobe a 1 1 40\n", "2", "coarse")
     expect run_command("compare a coarse")
       == failure(1, "the grids don't match: 4 by 1 cells of 1.000 m, and 4 by 1 cells of 2.000 m")
-    write_file("turned", "floor 1 4\nprobe a 1 1 40\n")
-    make_grid("turned", "1", "tall")
+    make_grid("floor 1 4\nprobe a 1 1 40\n", "1", "tall")
     expect run_command("compare a tall")
       == failure(1, "the grids don't match: 4 by 1 cells of 1.000 m, and 1 by 4 cells of 1.000 m")
   })
@@ -154,7 +168,7 @@ test "compare refuses grids with as many cells, but in other places" with scenar
 
 test "a rise that would hide every cell is refused" with scenarios {
   with_tool(() => {
-    make_grid("morning", "1", "a")
+    make_grid(morning, "1", "a")
     for rise in ["nan", "inf", "1e999"] {
       expect run_command("compare a a --rise {rise}").exit_code == 2
     }
@@ -163,8 +177,8 @@ test "a rise that would hide every cell is refused" with scenarios {
 
 test "compare refuses a grid that was cut short, and lists nothing" with scenarios {
   with_tool(() => {
-    make_grid("morning", "1", "a")
-    make_grid("evening", "1", "b")
+    make_grid(morning, "1", "a")
+    make_grid(evening, "1", "b")
     whole = read_file_bytes("b") else panic("it was just written")
     write_file("b", whole[..whole.size - 2])
     expect run_command("compare a b") == failure(
@@ -176,25 +190,17 @@ test "compare refuses a grid that was cut short, and lists nothing" with scenari
 
 test "a plan that's cut short in a reading or a comment is refused" with scenarios {
   with_tool(() => {
-    write_file("grid", "the last grid")
+    message = "the plan seems to be cut short; if it's whole, add a line end after its last line"
     for last_line in ["probe b 2.5 0.5 3", "# the next ais"] {
-      write_file("half", "floor 3 1\nprobe a 0.5 0.5 20\n{last_line}")
-      expect run_command("fill half --cell 1 --threshold=27 --out grid") == cut_short()
+      expect_refusal("floor 3 1\nprobe a 0.5 0.5 20\n{last_line}", message)
     }
-
-    expect read_file("grid") == "the last grid"
   })
-}
-
-fn cut_short() -> CommandResult {
-  failure(1, "the plan seems to be cut short; if it's whole, add a line end after its last line")
 }
 
 test "a reading that equals the threshold raises no alarm" with scenarios {
   with_tool(() => {
-    write_file("even", "floor 3 1\nprobe a 0.5 0.5 80.6\nprobe b 2.5 0.5 80.6\n")
-    expect run_command("fill even --cell 1 --threshold=80.6 --out grid")
-      == CommandResult { stdout: alarm_heading }
+    hall = "floor 3 1\nprobe a 0.5 0.5 80.6\nprobe b 2.5 0.5 80.6\n"
+    expect run_fill(hall, "--cell 1 --threshold=80.6") == CommandResult { stdout: alarm_heading }
   })
 }
 
@@ -202,36 +208,35 @@ test "a higher reading is listed unless it rounds to the same value as the thres
     with scenarios {
   with_tool(() => {
     probes = "probe a 0.5 0.5 27.2\nprobe b 1.5 0.5 27.21\nprobe c 2.5 0.5 27.22\n"
-    write_file("close", "floor 3 1\n{probes}")
-    expect run_command("fill close --cell 1 --threshold=27.2 --out grid")
+    hall = "floor 3 1\n{probes}"
+    expect run_fill(hall, "--cell 1 --threshold=27.2")
       == CommandResult { stdout: alarm_heading + "2,0,2.500,0.500,27.219\n" }
   })
 }
 
 test "a threshold below any reading lists every open cell" with scenarios {
   with_tool(() => {
-    write_file("coldest", "floor 2 1\nrack R 1 0 1 1\nprobe a 0.5 0.5 -65504\n")
-    expect run_command("fill coldest --cell 1 --threshold=-65505 --out grid")
+    hall = "floor 2 1\nrack R 1 0 1 1\nprobe a 0.5 0.5 -65504\n"
+    expect run_fill(hall, "--cell 1 --threshold=-65505")
       == CommandResult { stdout: alarm_heading + "0,0,0.500,0.500,-65504.000\n" }
   })
 }
 
 test "a moved probe's old line gets the plan refused" with scenarios {
   with_tool(() => {
-    write_file("grid", "the last grid")
     probes = "probe A4-inlet 0.5 0.5 20\nprobe B1-inlet 1.5 0.5 22\nprobe A4-inlet 2.5 0.5 30\n"
-    write_file("moved", "floor 3 1\n{probes}")
-    expect run_command("fill moved --cell 1 --threshold=27 --out grid")
-      == failure(1, "line 4: there's already a probe named A4-inlet, on line 2")
-    expect read_file("grid") == "the last grid"
+    expect_refusal(
+      "floor 3 1\n{probes}",
+      "line 4: there's already a probe named A4-inlet, on line 2",
+    )
   })
 }
 
 test "a name may repeat on racks and blocked areas, or in another case" with scenarios {
   with_tool(() => {
     obstacles = "rack a 0 1 1 1\rrack a 1 1 1 1\rblocked a 2 1 1 1\r"
-    write_file("alike", "floor 3 2\r{obstacles}probe a 0.5 0.5 20\rprobe A 2.5 0.5 30\r")
-    expect run_command("fill alike --cell 1 --threshold=24 --out grid") == CommandResult {
+    hall = "floor 3 2\r{obstacles}probe a 0.5 0.5 20\rprobe A 2.5 0.5 30\r"
+    expect run_fill(hall, "--cell 1 --threshold=24") == CommandResult {
       stdout: alarm_heading + "1,0,1.500,0.500,25.000\n2,0,2.500,0.500,30.000\n",
     }
   })
@@ -239,45 +244,42 @@ test "a name may repeat on racks and blocked areas, or in another case" with sce
 
 test "a grid of over 100,000,000 cells is refused, and blocked ones count" with scenarios {
   with_tool(() => {
-    write_file("grid", "the last grid")
-    write_file("store", "floor 10.001 10\nblocked store 0 0 5 10\nprobe a 7 5 20\n")
-    expect run_command("fill store --cell 0.001 --threshold=27 --out grid")
-      == too_many_cells("100010000")
-    expect read_file("grid") == "the last grid"
+    store = "floor 10.001 10\nblocked store 0 0 5 10\nprobe a 7 5 20\n"
+    expect_refusal(store, too_many_cells("100010000"), "--cell 0.001 --threshold=27")
   })
 }
 
-fn too_many_cells(count: Str) -> CommandResult {
-  failure(1, "the grid would have {count} cells, and the limit is 100000000; use a larger cell")
+fn too_many_cells(count: Str) -> Text {
+  "the grid would have {count} cells, and the limit is 100000000; use a larger cell"
 }
 
 test "an aisle with no probe, or two that overlap, get the plan refused" with scenarios {
   with_tool(() => {
-    write_file("grid", "the last grid")
-    write_file("empty", "floor 4 1\naisle west 0 0 2 1\nprobe a 2 0.5 20\n")
-    expect run_command("fill empty --cell 1 --threshold=27 --out grid")
-      == failure(1, "line 2: aisle west has no probes")
+    expect_refusal(
+      "floor 4 1\naisle west 0 0 2 1\nprobe a 2 0.5 20\n",
+      "line 2: aisle west has no probes",
+    )
 
     aisles = "aisle west 0 0 2.001 1\naisle east 2 0 2 1\n"
-    write_file("crossed", "floor 4 1\n{aisles}probe a 0.5 0.5 20\nprobe b 3.5 0.5 30\n")
-    expect run_command("fill crossed --cell 1 --threshold=27 --out grid")
-      == failure(1, "line 3: aisle east overlaps west, on line 2")
-    expect read_file("grid") == "the last grid"
+    expect_refusal(
+      "floor 4 1\n{aisles}probe a 0.5 0.5 20\nprobe b 3.5 0.5 30\n",
+      "line 3: aisle east overlaps west, on line 2",
+    )
   })
 }
 
 test "an aisle's cells come from its own probes, and other cells from all of them" with scenarios {
   with_tool(() => {
     aisles = "aisle south 0 0 3 1\naisle north 0 2 3 1\nrack R 0 1 3 1\n"
-    write_file("rows", "floor 3 3\n{aisles}probe s1 0.5 1 28.5\nprobe n1 2.5 2 20\n")
-    expect run_command("fill rows --cell 1 --threshold=27 --out grid") == CommandResult {
+    hall = "floor 3 3\n{aisles}probe s1 0.5 1 28.5\nprobe n1 2.5 2 20\n"
+    expect run_fill(hall, "--cell 1 --threshold=27") == CommandResult {
       stdout: alarm_heading
         + "0,0,0.500,0.500,28.500\n1,0,1.500,0.500,28.500\n2,0,2.500,0.500,28.500\n",
     }
 
     probes = "probe a 0.5 0.5 20\nprobe b 2.5 0.5 30\nprobe out 5.5 0.5 40\n"
-    write_file("touching", "floor 6 1\n{probes}aisle west 0 0 1.5 1\naisle east 1.5 0 2.5 1\n")
-    expect run_command("fill touching --cell 1 --threshold=0 --out grid") == CommandResult {
+    touching = "floor 6 1\n{probes}aisle west 0 0 1.5 1\naisle east 1.5 0 2.5 1\n"
+    expect run_fill(touching, "--cell 1 --threshold=0") == CommandResult {
       stdout: """
         column,row,x,y,temperature
         0,0,0.500,0.500,20.000
@@ -294,45 +296,14 @@ test "an aisle's cells come from its own probes, and other cells from all of the
 
 const rack_heading = "rack,aisle,column,row,x,y,temperature\n"
 
-// Lists a plan's racks, and checks that the grid is the one that's saved without --racks.
-fn run_racks(plan: Str, options: Str) -> CommandResult {
-  write_file("hall", plan)
-  listed = run_command("fill hall {options} --out with --racks")
-  expect run_command("fill hall {options} --out without").exit_code == 0
-  expect read_file_bytes("with") == read_file_bytes("without")
-  listed
-}
-
 fn unchecked(rack: Str) -> Text {
   "heatmap: rack {rack} is unchecked: it faces no aisle, or the cells are too coarse\n"
 }
 
 test "--racks lists the hot racks of the example hall, hottest first" with scenarios {
-  hall = """
-    # One cold aisle, between two rows of four racks.
-    floor 3.6 3.6
-
-    rack A1 0.6 0 0.6 1.2
-    rack A2 1.2 0 0.6 1.2
-    rack A3 1.8 0 0.6 1.2
-    rack A4 2.4 0 0.6 1.2
-    rack B1 0.6 2.4 0.6 1.2
-    rack B2 1.2 2.4 0.6 1.2
-    rack B3 1.8 2.4 0.6 1.2
-    rack B4 2.4 2.4 0.6 1.2
-    blocked pillar 0 0 0.6 0.6
-
-    probe A1-inlet 0.9 1.2 21.5
-    probe A4-inlet 2.7 1.2 28.4
-    probe B1-inlet 0.9 2.4 20.8
-    probe B4-inlet 2.7 2.4 24.1
-    probe exhaust 3.3 0.3 38
-    aisle cold1 0.6 1.2 2.4 1.2
-
-    """
-
+  hall = "{example_hall}probe exhaust 3.3 0.3 38\n"
   with_tool(() => {
-    expect run_racks(hall, "--cell 0.3 --threshold=24") == CommandResult {
+    expect run_fill(hall, "--cell 0.3 --threshold=24 --racks") == CommandResult {
       stdout: """
         rack,aisle,column,row,x,y,temperature
         A4,cold1,9,4,2.850,1.350,28.406
@@ -343,7 +314,8 @@ test "--racks lists the hot racks of the example hall, hottest first" with scena
         """,
     }
 
-    expect run_racks(hall, "--cell 0.3 --threshold=28.4") == CommandResult { stdout: rack_heading }
+    expect run_fill(hall, "--cell 0.3 --threshold=28.4 --racks")
+      == CommandResult { stdout: rack_heading }
   })
 }
 
@@ -361,7 +333,7 @@ test "--racks quotes names, skips blocked areas and names an unchecked rack" wit
     """
 
   with_tool(() => {
-    expect run_racks(hall, "--cell 1 --threshold=20") == CommandResult {
+    expect run_fill(hall, "--cell 1 --threshold=20 --racks") == CommandResult {
       stdout: rack_heading
         + "\"A,1\",cold,0,1,0.500,1.500,30.000\n"
         + "\"19\"\"B\",cold,1,0,1.500,0.500,23.563\n",
@@ -387,7 +359,7 @@ test "equally hot racks keep the plan's order, even if they share a name" with s
     """
 
   with_tool(() => {
-    expect run_racks(hall, "--cell 1 --threshold=80.6") == CommandResult {
+    expect run_fill(hall, "--cell 1 --threshold=80.6 --racks") == CommandResult {
       stdout: """
         rack,aisle,column,row,x,y,temperature
         Z,one,2,0,2.500,0.500,81.000
@@ -403,7 +375,7 @@ test "an aisle's name is quoted too, and each unchecked rack gets a line" with s
   with_tool(() => {
     row = "rack R 1 0 1 1\nrack \"x 2 0 1 1\nrack \"x 3 0 1 1\n"
     hall = "floor 4 1\naisle \"a\",b 0 0 1 1\n{row}probe p 0 0 -65504\n"
-    expect run_racks(hall, "--cell 1 --threshold=-65505") == CommandResult {
+    expect run_fill(hall, "--cell 1 --threshold=-65505 --racks") == CommandResult {
       stdout: rack_heading + "R,\"\"\"a\"\",b\",0,0,0.500,0.500,-65504.000\n",
       stderr: unchecked("\"x at 2.000 0.000") + unchecked("\"x at 3.000 0.000"),
     }
@@ -412,18 +384,20 @@ test "an aisle's name is quoted too, and each unchecked rack gets a line" with s
 
 test "a hall with an aisle and no racks has only the heading" with scenarios {
   with_tool(() => {
-    expect run_racks("floor 1 1\naisle a 0 0 1 1\nprobe p 0 0 30\n", "--cell 1 --threshold=27")
-      == CommandResult { stdout: rack_heading }
+    expect run_fill(
+      "floor 1 1\naisle a 0 0 1 1\nprobe p 0 0 30\n",
+      "--cell 1 --threshold=27 --racks",
+    ) == CommandResult { stdout: rack_heading }
   })
 }
 
 test "--racks is refused for a plan with no aisles" with scenarios {
   with_tool(() => {
-    write_file("grid", "the last grid")
-    write_file("plain", "floor 2 1\nrack R 1 0 1 1\nprobe a 1 0.5 30\n")
-    expect run_command("fill plain --cell 1 --threshold=27 --out grid --racks")
-      == failure(1, "--racks needs a plan that marks at least one aisle")
-    expect read_file("grid") == "the last grid"
+    expect_refusal(
+      "floor 2 1\nrack R 1 0 1 1\nprobe a 1 0.5 30\n",
+      "--racks needs a plan that marks at least one aisle",
+      "--cell 1 --threshold=27 --racks",
+    )
   })
 }
 
@@ -431,15 +405,10 @@ fn dead(probe: Str, stand_in: Str) -> Text {
   "heatmap: probe {probe} is dead, and takes the reading of {stand_in}\n"
 }
 
-fn run_cells(plan: Str, threshold: Str) -> CommandResult {
-  write_file("hall", plan)
-  run_command("fill hall --cell 1 --threshold={threshold} --out grid")
-}
-
 test "a dead probe takes the nearest live reading, and counts in the weighting" with scenarios {
   with_tool(() => {
     probes = "probe west 0.5 0.5 30\nprobe quiet 1.5 0.5 dead\nprobe east 4.5 0.5 20\n"
-    expect run_cells("floor 5 1\n{probes}", "25") == CommandResult {
+    expect run_fill("floor 5 1\n{probes}", "--cell 1 --threshold=25") == CommandResult {
       stdout: alarm_heading
         + "0,0,0.500,0.500,30.000\n1,0,1.500,0.500,30.000\n2,0,2.500,0.500,28.328\n",
       stderr: dead("quiet", "west"),
@@ -450,7 +419,7 @@ test "a dead probe takes the nearest live reading, and counts in the weighting" 
 test "of two equally near probes, the first in the plan stands in" with scenarios {
   with_tool(() => {
     probes = "probe quiet 2.5 0.5 dead\nprobe east 4.5 0.5 30\nprobe west 0.5 0.5 20\n"
-    expect run_cells("floor 5 1\n{probes}", "25") == CommandResult {
+    expect run_fill("floor 5 1\n{probes}", "--cell 1 --threshold=25") == CommandResult {
       stdout: """
         column,row,x,y,temperature
         1,0,1.500,0.500,25.266
@@ -475,7 +444,7 @@ test "a dead probe doesn't pass on the reading that it took" with scenarios {
     """
 
   with_tool(() => {
-    expect run_cells(hall, "0") == CommandResult {
+    expect run_fill(hall, "--cell 1 --threshold=0") == CommandResult {
       stdout: """
         column,row,x,y,temperature
         0,0,0.500,0.500,30.000
@@ -494,7 +463,7 @@ test "a dead probe doesn't pass on the reading that it took" with scenarios {
 test "the nearest probe may be on a diagonal" with scenarios {
   with_tool(() => {
     probes = "probe quiet 0.5 0.5 dead\nprobe along 3.5 0.5 20\nprobe across 2.5 2.5 30\n"
-    expect run_cells("floor 4 3\n{probes}", "29") == CommandResult {
+    expect run_fill("floor 4 3\n{probes}", "--cell 1 --threshold=29") == CommandResult {
       stdout: """
         column,row,x,y,temperature
         0,0,0.500,0.500,30.000
@@ -508,28 +477,10 @@ test "the nearest probe may be on a diagonal" with scenarios {
   })
 }
 
-// The example hall, without its pillar or the probe at B4.
-const two_rows = """
-  floor 3.6 3.6
-  rack A1 0.6 0 0.6 1.2
-  rack A2 1.2 0 0.6 1.2
-  rack A3 1.8 0 0.6 1.2
-  rack A4 2.4 0 0.6 1.2
-  rack B1 0.6 2.4 0.6 1.2
-  rack B2 1.2 2.4 0.6 1.2
-  rack B3 1.8 2.4 0.6 1.2
-  rack B4 2.4 2.4 0.6 1.2
-  aisle cold1 0.6 1.2 2.4 1.2
-  probe A1-inlet 0.9 1.2 21.5
-  probe A4-inlet 2.7 1.2 28.4
-  probe B1-inlet 0.9 2.4 20.8
-
-  """
-
 test "a dead probe counts for the rack list" with scenarios {
   with_tool(() => {
-    hall = "{two_rows}probe B4-inlet 2.7 2.4 dead\n"
-    expect run_racks(hall, "--cell 0.3 --threshold=27") == CommandResult {
+    hall = example_hall.replace("2.4 24.1", "2.4 dead")
+    expect run_fill(hall, "--cell 0.3 --threshold=27 --racks") == CommandResult {
       stdout: """
         rack,aisle,column,row,x,y,temperature
         A4,cold1,9,4,2.850,1.350,28.406
@@ -548,43 +499,48 @@ test "a nearer probe outside the aisle neither lists a cool rack nor hides a hot
   with_tool(() => {
     hall = "floor 4 3\naisle cold 0 0 4 1\nrack R 0 1 4 1\nprobe quiet 0.5 1 dead\n"
     stderr = dead("quiet", "far")
-    expect run_racks("{hall}probe behind 0.5 2 38\nprobe far 3.5 1 20\n", "-c 1 -t 27")
+    expect run_fill("{hall}probe behind 0.5 2 38\nprobe far 3.5 1 20\n", "-c 1 -t 27 --racks")
       == CommandResult { stdout: rack_heading, stderr }
-    expect run_racks("{hall}probe behind 0.5 2 18\nprobe far 3.5 1 30\n", "-c 1 -t 27")
+    expect run_fill("{hall}probe behind 0.5 2 18\nprobe far 3.5 1 30\n", "-c 1 -t 27 --racks")
       == CommandResult { stdout: rack_heading + "R,cold,0,0,0.500,0.500,30.000\n", stderr }
   })
 }
 
 test "a plan or an aisle whose probes are all dead is refused" with scenarios {
   with_tool(() => {
-    write_file("grid", "the last grid")
     hall = "floor 5 1\nprobe west 0.5 0.5 dead\n"
     for aisle in ["", "aisle cold 0 0 2 1\n", "aisle empty 2 0 1 1\n"] {
-      expect run_cells("{hall}probe east 4.5 0.5 dead\n{aisle}", "25")
-        == failure(1, "all of the plan's probes are dead")
+      expect_refusal("{hall}probe east 4.5 0.5 dead\n{aisle}", "all of the plan's probes are dead")
     }
 
-    expect run_cells("{hall}probe east 4.5 0.5 20\naisle cold 0 0 2 1\n", "25")
-      == failure(1, "line 4: aisle cold has only dead probes, and none outside it may stand in")
-    expect read_file("grid") == "the last grid"
+    expect_refusal(
+      "{hall}probe east 4.5 0.5 20\naisle cold 0 0 2 1\n",
+      "line 4: aisle cold has only dead probes, and none outside it may stand in",
+    )
   })
 }
 
 test "dead has to be in lower case, and a dead probe follows the usual rules" with scenarios {
   with_tool(() => {
     hall = "floor 5 1\nprobe west 0.5 0.5 30\n"
-    expect run_cells("{hall}probe east 4.5 0.5 Dead\n", "25") == failure(
-      1,
+    expect_refusal(
+      "{hall}probe east 4.5 0.5 Dead\n",
       "line 3: a reading has to be a number from -65504 to 65504, or dead in lower case",
     )
-    expect run_cells("{hall}probe west 4.5 0.5 dead\n", "25")
-      == failure(1, "line 3: there's already a probe named west, on line 2")
-    expect run_cells("{hall}probe east 0.6 0.5 dead\n", "25")
-      == failure(1, "probes west and east are both in the cell at column 0, row 0")
-    expect run_cells("{hall}probe east 5.001 0.5 dead\n", "25")
-      == failure(1, "line 3: this reaches past the edge of the floor")
-    expect run_cells("{hall}probe east 4.5 0.5 dead\nrack R 4 0 1 1\n", "25") == failure(
-      1,
+    expect_refusal(
+      "{hall}probe west 4.5 0.5 dead\n",
+      "line 3: there's already a probe named west, on line 2",
+    )
+    expect_refusal(
+      "{hall}probe east 0.6 0.5 dead\n",
+      "probes west and east are both in the cell at column 0, row 0",
+    )
+    expect_refusal(
+      "{hall}probe east 5.001 0.5 dead\n",
+      "line 3: this reaches past the edge of the floor",
+    )
+    expect_refusal(
+      "{hall}probe east 4.5 0.5 dead\nrack R 4 0 1 1\n",
       "line 3: this probe is on blocked floor; put it in the aisle or on the rack's face",
     )
   })
@@ -593,8 +549,10 @@ test "dead has to be in lower case, and a dead probe follows the usual rules" wi
 test "a dead probe's line has both names in full, however long" with scenarios {
   with_tool(() => {
     (quiet, live) = ("q".repeat(2000), "l".repeat(2000))
-    expect run_cells("floor 2 1\nprobe {quiet} 0 0 dead\nprobe {live} 2 0 20\n", "25")
-      == CommandResult { stdout: alarm_heading, stderr: dead(quiet, live) }
+    expect run_fill(
+      "floor 2 1\nprobe {quiet} 0 0 dead\nprobe {live} 2 0 20\n",
+      "--cell 1 --threshold=25",
+    ) == CommandResult { stdout: alarm_heading, stderr: dead(quiet, live) }
   })
 }
 
@@ -604,14 +562,13 @@ fn stray(probe: Str) -> Text {
 
 test "--racks names a probe at a row's end, and a plain fill doesn't" with scenarios {
   with_tool(() => {
-    hall = "{two_rows}probe B4-inlet 2.7 2.4 24.1\nprobe row-end 3 2.4 35\n"
-    expect run_racks(hall, "--cell 0.3 --threshold=27") == CommandResult {
+    hall = "{example_hall}probe row-end 3 2.4 35\n"
+    expect run_fill(hall, "--cell 0.3 --threshold=27 --racks") == CommandResult {
       stdout: rack_heading + "A4,cold1,9,4,2.850,1.350,28.406\n",
       stderr: stray("row-end"),
     }
 
-    expect run_command("fill hall --cell 0.3 --threshold=35 --out grid")
-      == CommandResult { stdout: alarm_heading }
+    expect run_fill(hall, "--cell 0.3 --threshold=35") == CommandResult { stdout: alarm_heading }
   })
 }
 
@@ -619,7 +576,7 @@ test "a probe isn't named if it's in the next aisle, or just past the edge" with
   with_tool(() => {
     aisles = "aisle west 0 0 2 2\naisle east 2 0 2 2\n"
     probes = "probe a 0 0 20\nprobe between 2 1 20\nprobe past 4.001 1 35\n"
-    expect run_racks("floor 5 3\n{aisles}{probes}", "--cell 1 --threshold=27")
+    expect run_fill("floor 5 3\n{aisles}{probes}", "--cell 1 --threshold=27 --racks")
       == CommandResult { stdout: rack_heading }
   })
 }
@@ -638,7 +595,7 @@ test "dead probes, stray probes and unchecked racks are each named in the plan's
     """
 
   with_tool(() => {
-    expect run_racks(hall, "--cell 1 --threshold=27") == CommandResult {
+    expect run_fill(hall, "--cell 1 --threshold=27 --racks") == CommandResult {
       stdout: rack_heading,
       stderr: dead("y-both", "z-stray")
         + dead("x-quiet", "live")
@@ -649,12 +606,10 @@ test "dead probes, stray probes and unchecked racks are each named in the plan's
   })
 }
 
-const example_hall = "{two_rows}probe B4-inlet 2.7 2.4 24.1\nblocked pillar 0 0 0.6 0.6\n"
-
 test "a probe that hangs just off a rack's face counts for that rack" with scenarios {
   with_tool(() => {
     hall = "{example_hall}probe A2-inlet 1.5 1.22 27.5\n"
-    expect run_racks(hall, "--cell 0.25 --threshold=27") == CommandResult {
+    expect run_fill(hall, "--cell 0.25 --threshold=27 --racks") == CommandResult {
       stdout: """
         rack,aisle,column,row,x,y,temperature
         A4,cold1,10,4,2.625,1.125,28.406
@@ -683,7 +638,7 @@ test "a probe counts from 0.1 m off in both X and Y, but no farther" with scenar
     """
 
   with_tool(() => {
-    expect run_racks(hall, "--cell 1 --threshold=27") == CommandResult {
+    expect run_fill(hall, "--cell 1 --threshold=27 --racks") == CommandResult {
       stdout: rack_heading
         + "near,cold,0,1,0.500,1.500,30.000\ncorner,cold,4,1,4.500,1.500,29.000\n",
     }
@@ -695,17 +650,17 @@ test "a rack behind a wall is unchecked, and isn't judged from the other side" w
     annex = "blocked wall 3.0 0 0.1 3.6\nrack C1 3.1 1.5 1.2 0.6\n"
     hall = example_hall.replace("floor 3.6", "floor 4.8") + annex
     stderr = unchecked("C1 at 3.100 1.500")
-    expect run_racks("{hall}probe C1-inlet 4.3 1.8 35\n", "--cell 0.3 --threshold=27")
+    expect run_fill("{hall}probe C1-inlet 4.3 1.8 35\n", "--cell 0.3 --threshold=27 --racks")
       == CommandResult { stdout: rack_heading + "A4,cold1,9,4,2.850,1.350,28.406\n", stderr }
-    expect run_racks("{hall}probe C1-inlet 4.3 1.8 20\n", "--cell 0.6 --threshold=27")
+    expect run_fill("{hall}probe C1-inlet 4.3 1.8 20\n", "--cell 0.6 --threshold=27 --racks")
       == CommandResult { stdout: rack_heading + "A4,cold1,4,2,2.700,1.500,28.406\n", stderr }
   })
 }
 
 test "an aisle that's drawn a centimeter short leaves that row unchecked" with scenarios {
   with_tool(() => {
-    hall = two_rows.replace("1.2 2.4 1.2\n", "1.2 2.4 1.19\n") + "probe B4-inlet 2.7 2.4 35\n"
-    expect run_racks(hall, "--cell 0.3 --threshold=27") == CommandResult {
+    hall = example_hall.replace("1.2 2.4 1.2\n", "1.2 2.4 1.19\n").replace("2.4 24.1", "2.4 35")
+    expect run_fill(hall, "--cell 0.3 --threshold=27 --racks") == CommandResult {
       stdout: rack_heading + "A4,cold1,9,4,2.850,1.350,28.406\nA3,cold1,7,4,2.250,1.350,27.656\n",
       stderr: lost("B1-inlet", "cold1")
         + lost("B4-inlet", "cold1")
@@ -726,12 +681,13 @@ test "--racks warns of a probe that takes an aisle's cell, and a plain fill does
     with scenarios {
   with_tool(() => {
     row_a = rack_heading + "A4,cold1,7,3,2.625,1.225,28.406\nA3,cold1,6,3,2.275,1.225,27.156\n"
-    expect run_racks(example_hall, "--cell 0.35 --threshold=24.2")
+    expect run_fill(example_hall, "--cell 0.35 --threshold=24.2 --racks")
       == CommandResult { stdout: row_a + "B4,cold1,8,6,2.975,2.275,24.281\n" }
-    expect run_racks("{example_hall}probe door 3.05 2.3 35\n", "--cell 0.35 --threshold=24.2")
+
+    hall = "{example_hall}probe door 3.05 2.3 35\n"
+    expect run_fill(hall, "--cell 0.35 --threshold=24.2 --racks")
       == CommandResult { stdout: row_a, stderr: lost("door", "cold1") }
-    expect run_command("fill hall --cell 0.35 --threshold=35 --out grid")
-      == CommandResult { stdout: alarm_heading }
+    expect run_fill(hall, "--cell 0.35 --threshold=35") == CommandResult { stdout: alarm_heading }
   })
 }
 
@@ -749,7 +705,7 @@ test "a probe in one aisle can take a cell from the next" with scenarios {
     """
 
   with_tool(() => {
-    expect run_racks(hall, "--cell 1 --threshold=27") == CommandResult {
+    expect run_fill(hall, "--cell 1 --threshold=27 --racks") == CommandResult {
       stdout: rack_heading + "E,east,2,0,2.500,0.500,30.000\n",
       stderr: lost("border", "west"),
     }
@@ -771,7 +727,7 @@ test "lost cells come after stray probes and before unchecked racks, in the plan
     """
 
   with_tool(() => {
-    expect run_racks(hall, "--cell 1 --threshold=27") == CommandResult {
+    expect run_fill(hall, "--cell 1 --threshold=27 --racks") == CommandResult {
       stdout: rack_heading,
       stderr: dead("y-all", "by-pillar")
         + stray("y-all")
@@ -784,8 +740,7 @@ test "lost cells come after stray probes and before unchecked racks, in the plan
 
 // Below every reading, each rack that has an inlet cell is listed.
 fn list_every_rack(model: Model, size: Int) -> CommandResult {
-  write_file("hall", model.text())
-  listed = run_command("fill hall --cell {Meters.units(size)} --threshold=-1 --out grid --racks")
+  listed = run_fill(model.text(), "--cell {Meters.units(size)} --threshold=-1 --racks")
   expect listed.exit_code == 0
   listed
 }
