@@ -32,6 +32,40 @@ test "compare says when a rack has come or gone" with scenarios {
   })
 }
 
+test "a rise that equals --rise is listed if the saved values round apart" with scenarios {
+  with_tool(() => {
+    earlier = "floor 5 1\nrack R 4 0 1 1\nprobe a 1 0.5 30.3\nprobe b 4 0.5 20\n"
+    expect run_fill(earlier, "-c 1 -t 0", out: "a") == CommandResult {
+      stdout: """
+        column,row,x,y,temperature
+        0,0,0.500,0.500,30.094
+        1,0,1.500,0.500,30.297
+        2,0,2.500,0.500,25.156
+        3,0,3.500,0.500,20.000
+
+        """,
+    }
+
+    later = "floor 5 1\nprobe a 1 0.5 32.3\nprobe b 4 0.5 20.5\n"
+    expect run_fill(later, "-c 1 -t 0", out: "b") == CommandResult {
+      stdout: """
+        column,row,x,y,temperature
+        0,0,0.500,0.500,32.063
+        1,0,1.500,0.500,32.313
+        2,0,2.500,0.500,26.406
+        3,0,3.500,0.500,20.953
+        4,0,4.500,0.500,20.500
+
+        """,
+    }
+
+    expect run_command("compare a b --rise 2") == CommandResult {
+      stdout: warming_heading + "1,0,1.500,0.500,30.297,32.313,2.016\n",
+      stderr: "heatmap: cells left out as only one grid blocks them: 1\n",
+    }
+  })
+}
+
 test "a rise that would hide every cell is refused" with scenarios {
   with_tool(() => {
     make_grid(morning, "1", "a")
@@ -49,6 +83,8 @@ test "compare refuses grids that don't match, and other files" with scenarios {
       == failure(1, "the grids don't match: 4 by 1 cells of 1.000 m, and 8 by 2 cells of 0.500 m")
     expect run_command("compare morning a")
       == failure(1, "can't use the first grid: it isn't a grid file")
+    expect run_command("compare a morning")
+      == failure(1, "can't use the second grid: it isn't a grid file")
     expect run_command("compare a x") == failure(2, "\"x\": no such file or folder")
   })
 }

@@ -103,6 +103,17 @@ test "a nearer probe outside the aisle neither lists a cool rack nor hides a hot
   })
 }
 
+test "a dead probe's stand-in lists each rack along the aisle" with scenarios {
+  with_tool(() => {
+    hall = "floor 4 3\naisle cold 0 0 4 1\nrack R 0 1 2 1\nrack S 2 1 2 1\n"
+    probes = "probe quiet 0.5 1 dead\nprobe behind 0.5 2 18\nprobe far 3.5 1 30\n"
+    expect run_fill(hall + probes, "--cell 1 --threshold=27 --racks") == CommandResult {
+      stdout: rack_heading + "R,cold,0,0,0.500,0.500,30.000\nS,cold,2,0,2.500,0.500,30.000\n",
+      stderr: dead("quiet", "far"),
+    }
+  })
+}
+
 test "a dead probe's line has both names in full, however long" with scenarios {
   with_tool(() => {
     (quiet, live) = ("q".repeat(2000), "l".repeat(2000))

@@ -158,3 +158,21 @@ test "an aisle that's drawn a centimeter short leaves that row unchecked" with s
     }
   })
 }
+
+test "a failed sensor's -127 is believed, and takes hot racks off the list" with scenarios {
+  with_tool(() => {
+    (hall, options) = ("{example_hall}probe B2-inlet 1.5 2.4", "--cell 0.3 --threshold=24 --racks")
+    expect run_fill("{hall} dead\n", options).stdout.contains("\nA3,")
+    expect not run_fill("{hall} -127\n", options).stdout.contains("\nA3,")
+  })
+}
+
+test "one cool probe in front of the next rack is enough to check a rack" with scenarios {
+  with_tool(() => {
+    hall = "floor 2 1\naisle cold 0 0 2 0.4\nrack R 0 0.4 0.7 0.6\nrack S 0.7 0.4 1.3 0.6\n"
+    expect run_fill("{hall}probe p 0.6 0.4 20\n", "--cell 1 --threshold=27 --racks")
+      == CommandResult { stdout: rack_heading }
+    expect run_fill("{hall}probe p 0.599 0.4 20\n", "--cell 1 --threshold=27 --racks")
+      == CommandResult { stdout: rack_heading, stderr: unchecked("S at 0.700 0.400") }
+  })
+}

@@ -90,7 +90,8 @@ test "an aisle with no probe, or two that overlap, get the plan refused" with sc
 test "a plan or an aisle whose probes are all dead is refused" with scenarios {
   with_tool(() => {
     hall = "floor 5 1\nprobe west 0.5 0.5 dead\n"
-    for aisle in ["", "aisle cold 0 0 2 1\n", "aisle empty 2 0 1 1\n"] {
+    overlapping = "aisle west 0 0 3 1\naisle east 2 0 2 1\n"
+    for aisle in ["", "aisle cold 0 0 2 1\n", "aisle empty 2 0 1 1\n", overlapping] {
       expect_refusal("{hall}probe east 4.5 0.5 dead\n{aisle}", "all of the plan's probes are dead")
     }
 
@@ -134,6 +135,13 @@ test "--racks is refused for a plan with no aisles" with scenarios {
       "--racks needs a plan that marks at least one aisle",
       "--cell 1 --threshold=27 --racks",
     )
+  })
+}
+
+test "a probe on a line between cells can't share the higher one" with scenarios {
+  with_tool(() => {
+    hall = "floor 3 1\nprobe inlet 1 0.5 20\nprobe spare 1.999 0.5 20\n"
+    expect_refusal(hall, "probes inlet and spare are both in the cell at column 1, row 0")
   })
 }
 

@@ -13,6 +13,14 @@ test "fill writes the grid, and lists the cells above the threshold" with scenar
   })
 }
 
+test "--out replaces a file that isn't a grid, even another plan" with scenarios {
+  with_tool(() => {
+    expect run_fill(morning, "-c 1 -t 27").exit_code == 0
+    expect run_fill(morning, "-c 1 -t 27", out: "evening").exit_code == 0
+    expect read_file_bytes("evening") == read_file_bytes("grid")
+  })
+}
+
 test "whatever fails, the grid file is the old one or the new one" with scenarios {
   with_tool(() => {
     expect run_fill(morning, "-c 1 -t 27").exit_code == 0
