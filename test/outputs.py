@@ -8,17 +8,25 @@ import itertools
 import os
 import subprocess
 import tempfile
+from collections import namedtuple
 from pathlib import Path
 
-# Each plan, with its warnings. They have the same grid and list.
-PLANS = {
-    b"floor 3 1\nprobe a 0.5 0.5 20\nprobe b 1.5 0.5 30\nprobe c 2.5 0.5 30\n": b"",
-    b"floor 3 1\nprobe a 0.5 0.5 20\nprobe b 1.5 0.5 30\nprobe c 2.5 0.5 dead\n": (
-        b"heatmap: probe c is dead, and takes the reading of b\n"
-    ),
-}
+PLAN = b"floor 3 1\nprobe a 0.5 0.5 20\nprobe b 1.5 0.5 30\nprobe c 2.5 0.5 30\n"
+DEAD_PLAN = PLAN.replace(b"2.5 0.5 30", b"2.5 0.5 dead")
+RACK_PLAN = DEAD_PLAN + b"aisle cold 0 0 3 1\nrack R 2.6 0 0.4 1\n"
+
 GRID = b"RIH1" + bytes.fromhex("03000000 01000000 e8030000 004d 804f 804f")
-LIST = b"column,row,x,y,temperature\n1,0,1.500,0.500,30.000\n2,0,2.500,0.500,30.000\n"
+CELL_LIST = b"column,row,x,y,temperature\n1,0,1.500,0.500,30.000\n2,0,2.500,0.500,30.000\n"
+RACK_LIST = b"rack,aisle,column,row,x,y,temperature\nR,cold,2,0,2.500,0.500,30.000\n"
+DEAD_WARNING = b"heatmap: probe c is dead, and takes the reading of b\n"
+
+# They all have the same grid.
+Job = namedtuple("Job", "plan options listed warnings")
+JOBS = [
+    Job(PLAN, "", CELL_LIST, b""),
+    Job(DEAD_PLAN, "", CELL_LIST, DEAD_WARNING),
+    Job(RACK_PLAN, "--racks", RACK_LIST, DEAD_WARNING),
+]
 
 # The reason, by whether the grid shares the list's place and whether it shares the warnings'.
 REFUSALS = {
@@ -55,7 +63,7 @@ OUTS = {
 }
 
 
-def expect(plan, list_to, warnings_to, out):
+def expect(job, list_to, warnings_to, out):
     """Returns the exit code, and what each place should hold."""
     list_place = LISTS[list_to]
     aliases = {"the list's": list_place}
@@ -67,35 +75,36 @@ def expect(plan, list_to, warnings_to, out):
     if any(shares):
         code, sent = 1, [(warnings_place, b"heatmap: " + REFUSALS[shares] + b"\n")]
     else:
-        code, sent = 0, [(grid_place, GRID), (warnings_place, PLANS[plan]), (list_place, LIST)]
+        code = 0
+        sent = [(grid_place, GRID), (warnings_place, job.warnings), (list_place, job.listed)]
 
-    delivered = {"plan": plan}
+    delivered = {"plan": job.plan}
     for place, contents in sent:
         if contents and place != "nowhere":
             delivered[place] = delivered.get(place, b"") + contents
     return code, delivered
 
 
-def check(folder, plan, list_to, warnings_to, out):
-    (folder / "plan").write_bytes(plan)
+def check(folder, job, list_to, warnings_to, out):
+    (folder / "plan").write_bytes(job.plan)
     for name in "ae":
         (folder / name).touch()
         (folder / f"link-to-{name}").symlink_to(name)
-    command = f'"$PROGRAM" {list_to} {warnings_to} fill plan -c 1 -t 27 -o {out}'
+    command = f'"$PROGRAM" {list_to} {warnings_to} fill plan -c 1 -t 27 {job.options} -o {out}'
     run = subprocess.run(command, shell=True, cwd=folder, capture_output=True)
 
     written = {path.name: path.read_bytes() for path in folder.iterdir() if not path.is_symlink()}
     written.update({"pipe": run.stdout, "error pipe": run.stderr})
     actual = (run.returncode, {place: contents for place, contents in written.items() if contents})
 
-    expected = expect(plan, list_to, warnings_to, out)
+    expected = expect(job, list_to, warnings_to, out)
     if actual != expected:
         print(f"{command}\n  gave     {actual}\n  expected {expected}")
     return actual == expected
 
 
 results = []
-for case in itertools.product(PLANS, LISTS, WARNINGS, OUTS):
+for case in itertools.product(JOBS, LISTS, WARNINGS, OUTS):
     with tempfile.TemporaryDirectory(dir=os.getcwd()) as folder:
         results.append(check(Path(folder), *case))
 assert all(results), f"{results.count(False)} of {len(results)} runs went wrong"
