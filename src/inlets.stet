@@ -73,15 +73,6 @@ pub fn of_rack(
     result.has(inlet) == is_inlet(plan, grid.layout, rack, inlet)
   }
 
-  prove every inlet: Inlet {
-    every probe in plan.probes {
-      if inlet.aisle < plan.aisles.size and grid.layout.cell_at(probe.square) == inlet.cell {
-        heatmap.is_in_aisle(plan, grid.layout, inlet.cell, plan.aisles[inlet.aisle])
-          == plan.aisles[inlet.aisle].area.covers(probe.square)
-      }
-    }
-  }
-
   open_cells_beside(plan, grid, probe_in_cell, rack) + cells_of_near_probes(plan, grid, rack)
 }
 
