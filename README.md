@@ -88,7 +88,7 @@ The grids have limits too:
 - The sums are in single precision, so a mean that's almost halfway between two half floats may round either way. The error grows with the number of probes. With 83,500, a cell was 0.014 degrees off, where rounding alone gives at most 0.008.
 - `fill` refuses a grid of more than 100,000,000 cells, blocked ones included. `compare` opens larger ones.
 
-Time grows with the number of open cells times the number of probes. On four cores, the largest grid with 480 probes takes about 3 s and 0.4 GiB. Listing or comparing all of its cells takes up to 5 s and 0.8 GiB. Very crowded plans take longer: 40,000 each of aisles, racks and probes take about 30 s, and 45,000 dead probes among 90,000 take about 14 s.
+Time grows with the number of open cells times the number of probes. On four cores, the largest grid with 480 probes takes about 3 s and 0.4 GiB. Listing or comparing all of its cells takes up to 5 s and 0.8 GiB. Very crowded plans take longer: 40,000 each of aisles, racks and probes take about 30 s, and 45,000 dead probes among 90,000 take about 25 s.
 
 ## What's proved
 
